@@ -1,0 +1,21 @@
+# Notes
+
+## Open questions about the spec
+- **Which join is a slice's own?** We take the one where it starts: the gap between its starting
+  state and the accurate end of the slice before it. The first slice starts from the flight's own
+  state, so it has no join. The settled part may therefore end at a join that's still open.
+- **Is the flight's last instant a second?** We count second `t` as the time from `t` to `t + 1`, so
+  a flight of 10 seconds has seconds 0 to 9, and its path ends with the state at time 10.
+- **How is the calculator reached?** The spec doesn't say. We run a program that the analyst names,
+  once for each slice, and exchange JSON with it.
+- **What is "simple gravity"?** We take one point mass at the origin. Any other force is known only
+  to the calculator, and reaches the starting states through the corrections.
+
+## Rules that must always hold
+1. Every whole second of my flight is in exactly one slice.
+2. A slice is called settled only if all the earlier ones are, the calculator has worked it out, and
+   its join is within my tolerance.
+3. A result is used only with the slice and the starting state that it was computed from.
+4. My path begins at the state that I gave, and a part that has settled never changes.
+5. If the calculator answers, every round settles at least one more slice, so my run ends.
+6. A run that stops early still gives me what has settled, and never passes for a finished one.
