@@ -1,0 +1,13 @@
+// The flight file, in which an analyst says what to compute.
+import json { Json }
+import ./spans { Positive }
+
+pub data Flight {
+  duration: Positive,  // in seconds
+  slices: Positive,
+} where slices <= duration, "there are more slices than seconds"
+
+pub Flight is Json
+
+// A misspelled field is refused, since it would otherwise go unnoticed.
+pub fn parse(source: [u8]) -> Flight { json.decode_strict<Flight>(source) }

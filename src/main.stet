@@ -1,0 +1,36 @@
+// trajectory FLIGHT
+//
+// Reads a flight, and prints its time slices as JSON.
+import cli
+import io
+import json
+import system
+import ./flight
+import ./spans
+
+const exit_bad_input: u8 = 2
+const exit_output_lost: u8 = 3
+
+// Computes a spacecraft's path in time slices.
+data Options {
+  flight: cli.File,  // a JSON file that describes the flight
+}
+
+Options is cli.Cli { flight as "FLIGHT" }
+
+fn report_error(exit_code: u8, message: Str) -> u8 {
+  io.report(exit_code, "trajectory: {system.unquoted_line(message)}")
+}
+
+fn main() -> u8 {
+  options = cli.read<Options>("trajectory") catch e { return cli.report(e) }
+  plan = flight.parse(io.read(options.flight.path())) catch e {
+    return report_error(exit_bad_input, "can't read the flight: {e}")
+  }
+
+  io.write_stdout("{json.encode(spans.split(plan.duration, plan.slices))}\n") catch e {
+    return report_error(exit_output_lost, "the output is incomplete: {e}")
+  }
+
+  0
+}
