@@ -1,10 +1,14 @@
 // The flight file, in which an analyst says what to compute.
 import json { Json }
+import ./gravity { Gravity }
 import ./spans { Positive }
+import ./state { State }
 
 pub data Flight {
+  start: State,
   duration: Positive,  // in seconds
   slices: Positive,
+  gravity: Gravity,
 } where slices <= duration, "there are more slices than seconds"
 
 pub Flight is Json

@@ -1,12 +1,12 @@
 // trajectory FLIGHT
 //
-// Reads a flight, and prints its time slices as JSON.
+// Reads a flight, and prints its rough pass as JSON.
 import cli
 import io
 import json
 import system
 import ./flight
-import ./spans
+import ./trajectory
 
 const exit_bad_input: u8 = 2
 const exit_output_lost: u8 = 3
@@ -28,7 +28,8 @@ fn main() -> u8 {
     return report_error(exit_bad_input, "can't read the flight: {e}")
   }
 
-  io.write_stdout("{json.encode(spans.split(plan.duration, plan.slices))}\n") catch e {
+  requests = trajectory.rough_pass(plan) catch e { return report_error(exit_bad_input, "{e}") }
+  io.write_stdout("{json.encode(requests)}\n") catch e {
     return report_error(exit_output_lost, "the output is incomplete: {e}")
   }
 

@@ -2,5 +2,13 @@
 # Tests the output and exit codes of the built program, $PROGRAM. It runs in an empty folder.
 set -eu
 
-echo '{"duration": 5, "slices": 1}' > flight.json
-test "$("$PROGRAM" flight.json)" = '[{"from":0,"to":5}]'
+cat > flight.json <<'END'
+{
+  "start": {"position": {"x": 1, "y": 0, "z": 0}, "velocity": {"x": 2, "y": 0, "z": 0}},
+  "duration": 12,
+  "slices": 4,
+  "gravity": {"mu": 0, "step": 3}
+}
+END
+"$PROGRAM" flight.json > out
+grep -qF '"x":19' out

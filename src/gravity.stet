@@ -1,0 +1,43 @@
+// The rough calculator, which takes fixed steps around one point mass at the origin.
+import json { Json }
+import ./spans { Positive, Span }
+import ./state { State, Vector }
+
+pub type NonNegative = F64 where it.is_finite() and it >= 0.0, "has to be finite and not negative"
+
+pub data Gravity {
+  mu: NonNegative,  // the gravitational constant times the mass
+  step: Positive,   // the longest step, in seconds
+}
+
+pub Gravity is Json
+
+// A state in the middle of a calculation, when it may not be finite, or a state's rate of change.
+data Motion { position: Vector, velocity: Vector }
+
+Motion is vector
+
+fn Gravity.rate_of_change(self, motion: Motion) -> Motion {
+  distance = motion.position.length()
+  acceleration = motion.position * (-@mu / (distance * distance * distance))
+  Motion { position: motion.velocity, velocity: acceleration }
+}
+
+// Takes one step by the classical Runge-Kutta method.
+fn Gravity.advance(self, motion: Motion, seconds: F64) -> Motion {
+  first = @rate_of_change(motion)
+  second = @rate_of_change(motion + first * (seconds / 2.0))
+  third = @rate_of_change(motion + second * (seconds / 2.0))
+  fourth = @rate_of_change(motion + third * seconds)
+  motion + (first + (second + third) * 2.0 + fourth) * (seconds / 6.0)
+}
+
+// Estimates the state at the end of a span, in equal steps. Returns none if the arithmetic breaks
+// down, as it does at the origin.
+pub fn Gravity.fly(self, start: State, span: Span) -> State? {
+  steps = span.seconds().ceil_div(@step)
+  seconds = F64(span.seconds()) / F64(steps)
+  var motion = Motion { position: start.position, velocity: start.velocity }
+  for _ in 0..steps { motion = @advance(motion, seconds) }
+  State.if_finite(motion.position, motion.velocity)
+}

@@ -1,0 +1,24 @@
+import ./samples { earth_mu, on_circle, on_line }
+
+// How far the rough calculator is from a circular orbit after about one turn, in km.
+fn error_with(step: Positive) -> F64 {
+  end = Gravity { mu: earth_mu, step }.fly(on_circle(0), Span { from: 0, to: 6000 })
+    else panic("a circular orbit doesn't break down")
+  (end.position - on_circle(6000).position).length()
+}
+
+test "it follows a circular orbit to within a meter" { expect error_with(20) < 0.001 }
+
+test "half the step gives about a sixteenth of the error" {
+  expect 15.0 < error_with(20) / error_with(10) < 20.0
+}
+
+test "it flies for just the span's time, whatever the step" {
+  empty_space = Gravity { mu: 0.0, step: each(1, 5, 11, 12, 13, Int.max_value()) }
+  expect empty_space.fly(on_line(1.0, 2.0), Span { from: 100, to: 112 }) == on_line(25.0, 2.0)
+}
+
+test "it gives no state where its arithmetic breaks down" {
+  start = each(on_line(0.0), on_line(1e308, 1e308))
+  expect Gravity { mu: earth_mu, step: 10 }.fly(start, Span { from: 0, to: 10 }) is none
+}

@@ -1,0 +1,36 @@
+// Values that several modules' tests use.
+import vectors { vec3 }
+import ./flight { Flight }
+import ./state { State }
+
+pub const earth_mu = 398_600.4418  // km³/s²
+
+// A circular orbit of the Earth at 7,000 km from its center, worked out exactly.
+pub fn on_circle(second: Int) -> State {
+  radius = 7000.0
+  speed = (earth_mu / radius).sqrt()
+  angle = speed / radius * F64(second)
+  State {
+    position: vec3(angle.cos(), angle.sin(), 0.0) * radius,
+    velocity: vec3(-angle.sin(), angle.cos(), 0.0) * speed,
+  }
+}
+
+// A state on the x axis.
+pub fn on_line(x: F64, speed: F64 = 0.0) -> State {
+  State { position: vec3(x, 0.0, 0.0), velocity: vec3(speed, 0.0, 0.0) }
+}
+
+// Four slices of 3 seconds in empty space, for which the rough pass gives x = 1, 7, 13 and 19.
+pub const coasting_json = """
+  \{
+    "start": \{"position": \{"x": 1, "y": 0, "z": 0}, "velocity": \{"x": 2, "y": 0, "z": 0}},
+    "duration": 12,
+    "slices": 4,
+    "gravity": \{"mu": 0, "step": 3}
+  }
+  """
+
+pub fn coasting() -> Flight {
+  flight.parse(coasting_json) catch e { panic("the sample is valid") }
+}
