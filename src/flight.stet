@@ -1,6 +1,7 @@
 // The flight file, in which an analyst says what to compute.
 import json { Json }
 import ./gravity { Gravity }
+import ./joins { Tolerance }
 import ./spans { Positive }
 import ./state { State }
 
@@ -9,6 +10,7 @@ pub data Flight {
   duration: Positive,  // in seconds
   slices: Positive,
   gravity: Gravity,
+  tolerance: Tolerance,
 } where slices <= duration, "there are more slices than seconds"
 
 pub Flight is Json

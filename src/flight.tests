@@ -12,6 +12,7 @@ test "every field is read" {
     duration: 12,
     slices: 4,
     gravity: Gravity { mu: 0.0, step: 3 },
+    tolerance: Tolerance { position: 0.5, velocity: 0.25 },
   }
 }
 
@@ -23,5 +24,6 @@ test "a flight that makes no sense is refused, with the reason" {
   expect refusal(`"duration": 12`, `"duration": 12.5`).starts_with(`"duration": `)
   expect refusal(`"step": 3`, `"step": 0`) == `"gravity.step": must be at least 1`
   expect refusal(`"mu": 0`, `"mu": -1`) == `"gravity.mu": has to be finite and not negative`
+  expect refusal("0.5", `"Infinity"`) == `"tolerance.position": has to be finite and not negative`
   expect refusal(`"x": 1`, `"x": "NaN"`) == `"start": a state's numbers have to be finite`
 }

@@ -1,9 +1,7 @@
 // The rough calculator, which takes fixed steps around one point mass at the origin.
 import json { Json }
 import ./spans { Positive, Span }
-import ./state { State, Vector }
-
-pub type NonNegative = F64 where it.is_finite() and it >= 0.0, "has to be finite and not negative"
+import ./state { NonNegative, State, Vector }
 
 pub data Gravity {
   mu: NonNegative,  // the gravitational constant times the mass

@@ -28,8 +28,8 @@ fn main() -> u8 {
     return report_error(exit_bad_input, "can't read the flight: {e}")
   }
 
-  requests = trajectory.rough_pass(plan) catch e { return report_error(exit_bad_input, "{e}") }
-  io.write_stdout("{json.encode(requests)}\n") catch e {
+  path = trajectory.rough_pass(plan) catch e { return report_error(exit_bad_input, "{e}") }
+  io.write_stdout("{json.encode(path.slices.map(slice => slice.request))}\n") catch e {
     return report_error(exit_output_lost, "the output is incomplete: {e}")
   }
 

@@ -27,7 +27,8 @@ pub const coasting_json = """
     "start": \{"position": \{"x": 1, "y": 0, "z": 0}, "velocity": \{"x": 2, "y": 0, "z": 0}},
     "duration": 12,
     "slices": 4,
-    "gravity": \{"mu": 0, "step": 3}
+    "gravity": \{"mu": 0, "step": 3},
+    "tolerance": \{"position": 0.5, "velocity": 0.25}
   }
   """
 

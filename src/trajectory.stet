@@ -1,13 +1,49 @@
-// A flight's slices, each with the state that it starts from.
+// A flight's slices, what the calculator has said of each, and how many of them are settled.
 import json { Json }
 import ./flight { Flight }
-import ./spans { Span }
+import ./joins { Mismatch, Tolerance }
+import ./spans { Span, is_tiling }
 import ./state { State }
 
 // What the accurate calculator is asked for: the path over this span, from this state.
 pub data Request { span: Span, start: State }
 
+// An accurate result, which keeps the request that it was computed from.
+pub data Answer { request: Request, end: State }
+
 pub Request is Json
+
+pub data Slice { request: Request, answer: Answer? = none }
+
+pub type Trajectory {
+  pub readonly plan: Flight,
+  pub readonly slices: List<Slice>,
+  pub readonly settled: Size,  // how many slices, counting from the first
+}
+  // The slices cover the flight, and begin at its starting state.
+  claim @slices.size == @plan.slices and is_tiling(spans_of(@slices), @plan.duration)
+  claim identical(@slices[0].request.start, @plan.start)
+
+  // A result is only kept with the span and the starting state that it was computed from.
+  claim every slice in @slices {
+    if slice.answer is some(answer) { answer.request == slice.request }
+  }
+
+  // The settled slices are all those before the first that doesn't fit.
+  claim @settled <= @slices.size
+  claim every index in 0..@settled { fits(@slices, index, @plan.tolerance) }
+  claim @settled == @slices.size or not fits(@slices, @settled, @plan.tolerance)
+
+pub spec fn spans_of(slices: [Slice]) -> [Span] { slices.map(slice => slice.request.span) }
+
+// The slice has an accurate result, and it starts within tolerance of where the one before it ends.
+pub spec fn fits(slices: [Slice], index: Int, tolerance: Tolerance) -> Bool {
+  if not (0 <= index < slices.size) or slices[index].answer is none { return false }
+  if index == 0 { return true }
+  earlier = slices[index - 1].answer else return false
+  gap = joins.mismatch(earlier.end, slices[index].request.start)
+  gap.position <= tolerance.position and gap.velocity <= tolerance.velocity
+}
 
 pub data RoughPassFailed { span: Span }
 
@@ -18,14 +54,69 @@ RoughPassFailed is Shown {
 }
 
 // Gives each slice its first starting state.
-pub fn rough_pass(plan: Flight) -> List<Request> {
-  var requests = List<Request>(), start = plan.start
-  for span in spans.split(plan.duration, plan.slices) {
-    requests.push(Request { span, start })
+pub fn rough_pass(plan: Flight) -> Trajectory {
+  claim if succeeds { identical(result.plan, plan) and result.settled == 0 }
+
+  all_spans = spans.split(plan.duration, plan.slices)
+  var slices = List<Slice>(), start = plan.start
+  for index, span in all_spans {
+    invariant spans_of(slices) == all_spans[..index]
+    invariant identical(if index == 0 { start } else { slices[0].request.start }, plan.start)
+
+    slices.push(Slice { request: Request { span, start } })
     if span.to < plan.duration {
       start = plan.gravity.fly(start, span) else fail RoughPassFailed { span }
     }
   }
 
-  requests
+  Trajectory { plan, slices, settled: 0 }
+}
+
+pub fn Trajectory.is_settled(self) -> Bool { @settled == @slices.size }
+
+// The mismatch where a slice starts, or none until the slice before it has a result.
+pub fn mismatch_before(slices: [Slice], index: Int) -> Mismatch? {
+  require 1 <= index < slices.size
+
+  earlier = try slices[index - 1].answer
+  joins.mismatch(earlier.end, slices[index].request.start)
+}
+
+// Returns how many slices are settled, given that the first `known` are.
+fn count_settled(slices: [Slice], known: Size, tolerance: Tolerance) -> Size {
+  for index in known..slices.size {
+    if slices[index].answer is none { return index }
+    if index > 0 and not (mismatch_before(slices, index) is some(gap) and tolerance.allows(gap)) {
+      return index
+    }
+  }
+
+  slices.size
+}
+
+// Keeps a result and settles what it can. It returns false, and changes nothing, if the slice isn't
+// waiting for just this result.
+pub fn Trajectory.record(edit self, index: Int, take answer: Answer) -> Bool {
+  require 0 <= index < @slices.size
+  claim result
+    == (old @slices[index].answer is none and old @slices[index].request == old answer.request)
+  claim if result {
+    @slices[index].answer is some(kept) and identical(kept, old answer)
+  } else {
+    identical(self, old self)
+  }
+
+  claim keeps_settled_part(old self, self)
+
+  if @slices[index].answer is not none or @slices[index].request != answer.request { return false }
+  @slices[index].answer = answer
+  @settled = count_settled(@slices, @settled, @plan.tolerance)
+  true
+}
+
+// It's still the same flight, and every slice that was settled is still settled and unchanged.
+pub spec fn keeps_settled_part(before: Trajectory, after: Trajectory) -> Bool {
+  identical(after.plan, before.plan)
+    and after.settled >= before.settled
+    and every index in 0..before.settled { identical(after.slices[index], before.slices[index]) }
 }

@@ -1,11 +1,53 @@
 import ./samples { coasting, on_line }
 
+fn Trajectory.starts(self) -> List<F64> { @slices.map(slice => slice.request.start.position.x) }
+
+// Records that a slice ends at `x`, from the state that it now starts at.
+fn Trajectory.end_at(edit self, index: Int, x: F64) {
+  expect @record(index, Answer { request: @slices[index].request, end: on_line(x, 2.0) })
+}
+
 test "the rough pass starts each slice where the last one ends" {
-  expect rough_pass(coasting()).map(request => request.start.position.x) == [1.0, 7.0, 13.0, 19.0]
+  expect rough_pass(coasting()).starts() == [1.0, 7.0, 13.0, 19.0]
 }
 
 test "a rough pass that hits the origin says where" {
   expect rough_pass(Flight { ..coasting(), start: on_line(-12.0, 2.0) }) fails RoughPassFailed {
     span: Span { from: 3, to: 6 },
   }
+}
+
+test "a slice waits for all the earlier ones" {
+  var path = rough_pass(coasting())
+  path.end_at(3, 25.0)
+  path.end_at(1, 13.0)
+  expect path.settled == 0
+  path.end_at(0, 7.0)
+  expect path.settled == 2
+  path.end_at(2, 19.0)
+  expect path.is_settled()
+}
+
+test "an open join holds back the good ones after it" {
+  var path = rough_pass(coasting())
+  for index, x in [7.5, 13.75, 19.0, 25.0] { path.end_at(index, x) }
+  expect path.settled == 2
+  expect mismatch_before(path.slices, 2) == Mismatch { position: 0.75, velocity: 0.0 }
+}
+
+test "a result for another start or another span is refused" {
+  var path = rough_pass(coasting())
+  request = each(
+    Request { span: Span { from: 0, to: 3 }, start: on_line(1.000000000000001, 2.0) },
+    Request { span: Span { from: 0, to: 4 }, start: on_line(1.0, 2.0) },
+  )
+  expect not path.record(0, Answer { request, end: on_line(7.0, 2.0) })
+  expect path == rough_pass(coasting())
+}
+
+test "a second result doesn't replace the first" {
+  var path = rough_pass(coasting())
+  path.end_at(0, 7.0)
+  expect not path.record(0, Answer { request: path.slices[0].request, end: on_line(8.0, 2.0) })
+  expect path.slices[0].answer?.end == on_line(7.0, 2.0)
 }

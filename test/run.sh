@@ -7,7 +7,8 @@ cat > flight.json <<'END'
   "start": {"position": {"x": 1, "y": 0, "z": 0}, "velocity": {"x": 2, "y": 0, "z": 0}},
   "duration": 12,
   "slices": 4,
-  "gravity": {"mu": 0, "step": 3}
+  "gravity": {"mu": 0, "step": 3},
+  "tolerance": {"position": 0.5, "velocity": 0.25}
 }
 END
 "$PROGRAM" flight.json > out
