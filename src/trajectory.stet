@@ -74,6 +74,13 @@ pub fn rough_pass(plan: Flight) -> Trajectory {
 
 pub fn Trajectory.is_settled(self) -> Bool { @settled == @slices.size }
 
+// The state at the end of the settled part.
+pub fn Trajectory.settled_end(self) -> State {
+  if @settled == 0 { return @plan.start }
+  last = @slices[@settled - 1].answer else panic("a settled slice has a result")
+  last.end
+}
+
 // The mismatch where a slice starts, or none until the slice before it has a result.
 pub fn mismatch_before(slices: [Slice], index: Int) -> Mismatch? {
   require 1 <= index < slices.size
@@ -107,11 +114,35 @@ pub fn Trajectory.record(edit self, index: Int, take answer: Answer) -> Bool {
   }
 
   claim keeps_settled_part(old self, self)
+  claim if result and index == old @settled and next_starts_exactly(old self) { @settled > index }
 
   if @slices[index].answer is not none or @slices[index].request != answer.request { return false }
   @slices[index].answer = answer
   @settled = count_settled(@slices, @settled, @plan.tolerance)
   true
+}
+
+// Gives each unsettled slice a new start. One that moves loses its result.
+pub fn Trajectory.restart(edit self, starts: [State]) {
+  require @settled > 0 and starts.size == @slices.size - @settled
+  claim keeps_settled_part(old self, self)
+  claim every offset, start in starts { @slices[old @settled + offset].request.start == start }
+
+  for offset, start in starts {
+    edit slice = @slices[@settled + offset]
+    if slice.request.start != start {
+      slice = Slice { request: Request { span: slice.request.span, start } }
+    }
+  }
+
+  @settled = count_settled(@slices, @settled, @plan.tolerance)
+}
+
+// The first unsettled slice starts just where the settled part ends, so its result will settle it.
+pub spec fn next_starts_exactly(path: Trajectory) -> Bool {
+  0 <= path.settled < path.slices.size
+    and (path.settled == 0
+      or path.slices[path.settled - 1].answer?.end == path.slices[path.settled].request.start)
 }
 
 // It's still the same flight, and every slice that was settled is still settled and unchanged.

@@ -1,0 +1,44 @@
+// Parareal's correction, which carries the differences at the joins forward into better starts.
+import ./gravity { Gravity }
+import ./state { State }
+import ./trajectory { Request, Trajectory, keeps_settled_part, next_starts_exactly }
+
+// Estimates where a slice ends if it starts from `new_start`, given that it ends at `end` when it
+// starts as `request` says. The rough calculator only supplies the difference between the two, so
+// most of its error cancels.
+fn moved_end(gravity: Gravity, request: Request, end: State, new_start: State) -> State? {
+  before = try gravity.fly(request.start, request.span)
+  after = try gravity.fly(new_start, request.span)
+  State.if_finite(
+    end.position + (after.position - before.position),
+    end.velocity + (after.velocity - before.velocity),
+  )
+}
+
+// Returns a better start for each slice that isn't settled.
+fn better_starts(path: Trajectory) -> List<State> {
+  require 0 < path.settled < path.slices.size
+
+  var start = path.settled_end()
+  var starts: List<State> = [start]
+  for index in path.settled..path.slices.size - 1 {
+    slice = path.slices[index]
+
+    // Without a result, the best guess at a slice's end is the next one's start.
+    end = slice.answer?.end else path.slices[index + 1].request.start
+
+    // A start is only a guess until its join is checked, so a poor one can't spoil the path.
+    start = moved_end(path.plan.gravity, slice.request, end, start) else end
+    starts.push(start)
+  }
+
+  starts
+}
+
+pub fn correct(edit path: Trajectory) {
+  require 0 < path.settled < path.slices.size
+  claim keeps_settled_part(old path, path)
+  claim next_starts_exactly(path)
+
+  path.restart(better_starts(path))
+}
