@@ -1,0 +1,64 @@
+// Refines the slices in parallel and corrects their starts, round after round.
+import tasks
+import ./calculator
+import ./correction
+import ./spans { Positive }
+import ./trajectory { Trajectory, keeps_settled_part, next_starts_exactly }
+
+pub data Limits {
+  jobs: Positive,  // how many slices the calculator may work on at once
+  max_rounds: Positive? = none,
+}
+
+pub type Outcome = settled | round_limit | calculator_failed | interrupted
+
+pub data Ending { outcome: Outcome, rounds: Int }
+
+// Sends each slice that has no result to the calculator. Results are recorded only once all the
+// calls have ended, so the path doesn't depend on their order.
+fn refine(edit path: Trajectory, limits: Limits) {
+  claim keeps_settled_part(old path, path)
+
+  waiting = List
+    .filled_by(path.slices.size, index => index)
+    .filter(index => path.slices[index].answer is none)
+  answers = tasks.map(waiting, max_tasks: limits.jobs, index => {
+    answer = calculator.ask(path.slices[index].request)
+
+    // A later slice may fail just because its start is a poor guess, and the next round mends
+    // that. But this one's start is final, and nothing can settle without it.
+    if answer is none and index == path.settled { tasks.cancel_siblings() }
+    answer
+  })
+
+  for at, index in waiting {
+    answer = answers[at] else continue
+    if not path.record(index, answer) { panic("no slice moves during a round") }
+  }
+}
+
+// Works until every slice is settled, or something stops it. It doesn't correct the starts after
+// its last round, so that the path keeps that round's results and mismatches.
+pub fn solve(edit path: Trajectory, limits: Limits) -> Ending {
+  proved require next_starts_exactly(path)
+  claim keeps_settled_part(old path, path)
+  claim (result.outcome == :settled) == (path.settled == path.slices.size)
+  claim 1 <= result.rounds <= path.slices.size
+  claim if limits.max_rounds is some(most) { result.rounds <= most }
+
+  var rounds = 0
+  loop {
+    invariant rounds <= path.settled and next_starts_exactly(path)
+
+    settled_before = path.settled
+    refine(edit path, limits)
+    rounds += 1
+    Log.line("round {rounds}: {path.settled} of {path.slices.size} slices are settled")
+
+    if path.is_settled() { return Ending { outcome: :settled, rounds } }
+    if tasks.is_canceled() { return Ending { outcome: :interrupted, rounds } }
+    if path.settled == settled_before { return Ending { outcome: :calculator_failed, rounds } }
+    if limits.max_rounds == rounds { return Ending { outcome: :round_limit, rounds } }
+    correction.correct(edit path)
+  }
+}

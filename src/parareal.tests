@@ -1,0 +1,133 @@
+import sim
+import ./calculator { Calculator }
+import ./flight { Flight }
+import ./gravity { Gravity }
+import ./joins { Tolerance }
+import ./samples { earth_mu, on_circle }
+import ./state { State }
+import ./trajectory { Answer, Request, rough_pass }
+
+// Knows a slightly heavier Earth than the rough pass does, and takes shorter steps.
+fn accurate_end(request: Request) -> State {
+  Gravity { mu: earth_mu * 1.001, step: 10 }.fly(request.start, request.span)
+    else panic("the orbit doesn't break down")
+}
+
+// What the calculator does with the slice that starts at `FakeCalculator.trouble_at`.
+type Trouble = fails_once | always_fails | stale
+
+shared type FakeCalculator { trouble: Trouble? = none, trouble_at: Int = 0 }
+
+FakeCalculator is Calculator {
+  fn calculate(edit self, request: Request) -> Calculator.calculate {
+    if request.span.from == @trouble_at and @trouble is some(trouble) {
+      if trouble is :fails_once { @trouble = none }
+      if trouble is not :stale { return :failed("no license") }
+      other = Request { ..request, start: on_circle(1) }
+      return :answered(Answer { request: other, end: accurate_end(other) })
+    }
+
+    Sim.delay(60_000)
+    :answered(Answer { request, end: accurate_end(request) })
+  }
+}
+
+with Calculator = FakeCalculator {}
+
+// A flight of about one turn.
+fn orbit(slices: Positive, tolerance: F64 = 1e-6) -> Trajectory {
+  rough_pass(Flight {
+    start: on_circle(0),
+    duration: 6000,
+    slices,
+    gravity: Gravity { mu: earth_mu, step: 60 },
+    tolerance: Tolerance { position: tolerance, velocity: tolerance / 1000.0 },
+  }) catch _ {
+    panic("the orbit doesn't break down")
+  }
+}
+
+// The plain way to get the settled end: one slice after another, with no guesses.
+fn serial_end(path: Trajectory) -> State {
+  var start = path.plan.start
+  for slice in path.slices[..path.settled] {
+    start = accurate_end(Request { ..slice.request, start })
+  }
+
+  start
+}
+
+test "with no tolerance, the path is just what a serial run gives" {
+  var path = orbit(each(1, 2, 7, 12), tolerance: 0.0)
+  expect solve(edit path, Limits { jobs: each(1, 3) }).outcome == :settled
+  expect path.settled_end() == serial_end(path)
+}
+
+test "an orbit settles in far fewer rounds than it has slices" {
+  var path = orbit(40)
+  expect solve(edit path, Limits { jobs: 40 }) == Ending { outcome: :settled, rounds: 4 }
+  expect (path.settled_end().position - serial_end(path).position).length() < 1e-4
+}
+
+test "slices run side by side, up to the number of jobs" {
+  sim.set_max_delay(0ms)
+  (jobs, time) = each((1, 8m), (3, 3m), (8, 1m))
+  var path = orbit(8)
+  began = Clock.monotonic()
+  expect solve(edit path, Limits { jobs, max_rounds: 1 })
+    == Ending { outcome: :round_limit, rounds: 1 }
+  expect Clock.monotonic() - began == time
+}
+
+test "a settled slice isn't sent again" {
+  var path = orbit(3, tolerance: 0.0)
+  _ = solve(edit path, Limits { jobs: 1 })
+  expect Calculator.calculate.calls.map(call => call.args.request.span.from)
+    == [0, 2000, 4000, 2000, 4000, 4000]
+}
+
+test "a failure on a guessed start doesn't end the run"
+    with Calculator = FakeCalculator { trouble: :fails_once, trouble_at: 3000 } {
+  var path = orbit(6, tolerance: 0.0)
+  expect solve(edit path, Limits { jobs: 6 }).outcome == :settled
+  expect path.settled_end() == serial_end(path)
+}
+
+test "a slice that never gets its own result ends the run, with the earlier ones settled"
+    with Calculator = FakeCalculator {
+      trouble: each(Trouble.always_fails, Trouble.stale),
+      trouble_at: 3000,
+    } {
+  var path = orbit(6, tolerance: 0.0)
+  expect solve(edit path, Limits { jobs: 6 }) == Ending { outcome: :calculator_failed, rounds: 4 }
+  expect path.settled == 3 and path.settled_end() == serial_end(path)
+}
+
+test "the other calls are dropped once nothing more can settle"
+    with Calculator = FakeCalculator { trouble: :always_fails } {
+  var path = orbit(100)
+  began = Clock.monotonic()
+  expect solve(edit path, Limits { jobs: 4 }) == Ending { outcome: :calculator_failed, rounds: 1 }
+  expect Clock.monotonic() - began < 1m
+}
+
+test "a canceled run keeps the results that it has" {
+  var path = orbit(8)
+  ending = tasks.limit_waits(90s, () => solve(edit path, Limits { jobs: 2 }))
+  expect ending == Ending { outcome: :interrupted, rounds: 1 }
+  expect path.settled == 1 and path.slices.count(slice => slice.answer is not none) == 2
+}
+
+test "the order of the answers doesn't change the path" {
+  var one_by_one = orbit(4), together = orbit(4)
+  _ = solve(edit one_by_one, Limits { jobs: 1 })
+  _ = simulate(only: [], () => solve(edit together, Limits { jobs: 4 }))
+  expect together == one_by_one
+}
+
+test "whatever fails, the settled part is what a serial run gives" {
+  var path = orbit(4, tolerance: 0.0)
+  ending = simulate(() => solve(edit path, Limits { jobs: 3 }))
+  expect path.settled_end() == serial_end(path)
+  expect ending.outcome == if path.settled == 4 { :settled } else { :calculator_failed }
+}
