@@ -1,0 +1,89 @@
+// What a run returns: the path, the mismatch at each join, and how far the settled part reaches.
+import json { Json }
+import ./joins { Mismatch }
+import ./parareal { Ending, Outcome }
+import ./spans { Span }
+import ./state { State }
+import ./trajectory { Trajectory, mismatch_before }
+
+pub data Report {
+  outcome: Outcome,
+  rounds: Int,
+  settled_until: Int,
+  joins: List<Join>,
+  path: List<Leg>,
+}
+
+pub data Join { at: Int, mismatch: Mismatch? }
+
+// One slice of the path. It has no end if the calculator has given no result for this start.
+pub data Leg { span: Span, settled: Bool, start: State, end: State? }
+
+pub Report is Json
+pub Join is Json { writes_null = true }
+pub Leg is Json { writes_null = true }
+
+fn leg(path: Trajectory, index: Int) -> Leg {
+  slice = path.slices[index]
+  Leg {
+    span: slice.request.span,
+    settled: index < path.settled,
+    start: slice.request.start,
+    end: slice.answer?.end,
+  }
+}
+
+fn join_before(path: Trajectory, index: Int) -> Join {
+  Join { at: path.slices[index].request.span.from, mismatch: mismatch_before(path.slices, index) }
+}
+
+pub fn of(path: Trajectory, ending: Ending) -> Report {
+  claim result.path.size == path.plan.slices and result.joins.size == result.path.size - 1
+  claim spans.is_tiling(result.path.map(leg => leg.span), path.plan.duration)
+  claim identical(result.path[0].start, path.plan.start)
+
+  // An end is shown only beside the span and the start that it was computed from.
+  claim every index, leg in result.path {
+    if leg.end is some(end) {
+      path.slices[index].answer is some(answer)
+        and answer.request.span == leg.span
+        and answer.request.start == leg.start
+        and answer.end == end
+    }
+  }
+
+  // Each mismatch is between the two states that are shown on either side of it.
+  claim every index, join in result.joins {
+    join.at == result.path[index].span.to
+      and identical(
+        join.mismatch,
+        result.path[index].end.map(end => joins.mismatch(end, result.path[index + 1].start)),
+      )
+  }
+
+  claim every index, leg in result.path {
+    leg.settled
+      == (leg.end is not none
+        and (index == 0
+          or (result.path[index - 1].settled
+            and result.joins[index - 1].mismatch is some(gap)
+            and gap.position <= path.plan.tolerance.position
+            and gap.velocity <= path.plan.tolerance.velocity)))
+  }
+
+  claim result.settled_until
+    == (result.path.first_where(leg => not leg.settled)?.span.from else path.plan.duration)
+
+  count = path.slices.size
+  Report {
+    outcome: ending.outcome,
+    rounds: ending.rounds,
+    settled_until: if path.settled == 0 {
+      0
+    } else {
+      path.slices[path.settled - 1].request.span.to
+    },
+    joins: List.filled_by(count - 1, index => join_before(path, index + 1)),
+    path: List.filled_by(count, index => leg(path, index)),
+  }
+}

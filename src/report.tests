@@ -1,0 +1,32 @@
+import ./samples { coasting, on_line }
+import ./trajectory { Answer, rough_pass }
+
+// The report on the sample flight, when its first slices have these ends.
+fn report_with(ends: [F64]) -> Report {
+  var path = rough_pass(coasting()) catch _ { panic("coasting doesn't break down") }
+  for index, x in ends {
+    expect path.record(index, Answer { request: path.slices[index].request, end: on_line(x, 2.0) })
+  }
+
+  of(path, Ending { outcome: :interrupted, rounds: 1 })
+}
+
+test "the settled part reaches to the first slice that isn't settled" {
+  expect report_with([]).settled_until == 0
+  expect report_with([7.5, 14.0, 19.0, 25.0]).settled_until == 6
+  expect report_with([7.5, 13.0, 19.0, 25.0]).settled_until == 12
+}
+
+test "what isn't known is written as null" {
+  report = report_with([8.0])
+  expect json.encode(report.joins)
+    == `[{"at":3,"mismatch":{"position":1,"velocity":0}},`
+      + `{"at":6,"mismatch":null},{"at":9,"mismatch":null}]`
+  expect json.encode(report.path[1])
+    == `{"span":{"from":3,"to":6},"settled":false,`
+      + `"start":{"position":{"x":7,"y":0,"z":0},"velocity":{"x":2,"y":0,"z":0}},"end":null}`
+}
+
+test "a state is written with all of its digits" (state: State) {
+  expect json.decode<State>(json.encode(state)) == state
+}
