@@ -1,25 +1,46 @@
-// trajectory FLIGHT
+// trajectory FLIGHT --calculator PROGRAM [-- ARGUMENT...]
 //
-// Reads a flight, and prints its rough pass as JSON.
+// Reads a flight, has the calculator refine its slices, and prints a report as JSON.
 import cli
+import cores
+import exec
 import io
 import json
 import system
+import ./calculator { Calculator }
 import ./flight
+import ./parareal { Limits, Outcome }
+import ./program { Program }
+import ./report
+import ./spans { Positive }
 import ./trajectory
 
 const exit_bad_input: u8 = 2
 const exit_output_lost: u8 = 3
 
-// Computes a spacecraft's path in time slices.
+// Computes a spacecraft's path by refining its time slices in parallel.
 data Options {
-  flight: cli.File,  // a JSON file that describes the flight
+  flight: cli.File,         // a JSON file that describes the flight
+  arguments: List<Text>,    // passed on to the calculator
+  calculator: cli.Setting,  // the accurate calculator, which is run for each slice
+  jobs: Positive?,          // how many slices to run at once (default: one for each processor)
+  max_rounds: Positive?,    // stop after this many rounds, even if some slices aren't settled
 }
 
-Options is cli.Cli { flight as "FLIGHT" }
+Options is cli.Cli {
+  flight as "FLIGHT",
+  arguments as "ARGUMENT",
+  calculator as "-c --calculator PROGRAM",
+  jobs as "-j --jobs"
+}
 
-fn report_error(exit_code: u8, message: Str) -> u8 {
-  io.report(exit_code, "trajectory: {system.unquoted_line(message)}")
+table exit_code(outcome: Outcome) -> u8 {
+  :settled => 0
+  :round_limit or :calculator_failed or :interrupted => 1
+}
+
+fn report_error(code: u8, message: Str) -> u8 {
+  io.report(code, "trajectory: {system.unquoted_line(message)}")
 }
 
 fn main() -> u8 {
@@ -28,10 +49,14 @@ fn main() -> u8 {
     return report_error(exit_bad_input, "can't read the flight: {e}")
   }
 
-  path = trajectory.rough_pass(plan) catch e { return report_error(exit_bad_input, "{e}") }
-  io.write_stdout("{json.encode(path.slices.map(slice => slice.request))}\n") catch e {
+  var path = trajectory.rough_pass(plan) catch e { return report_error(exit_bad_input, "{e}") }
+  limits = Limits { jobs: options.jobs else cores.count(), max_rounds: options.max_rounds }
+  command = exec.any_program(options.calculator.setting(), options.arguments)
+  ending = with Calculator = Program { command } { parareal.solve(edit path, limits) }
+
+  io.write_stdout("{json.pretty(json.encode(report.of(path, ending)))}\n") catch e {
     return report_error(exit_output_lost, "the output is incomplete: {e}")
   }
 
-  0
+  exit_code(ending.outcome)
 }

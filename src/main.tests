@@ -1,26 +1,103 @@
-// These tests run the real main on a simulated machine.
+// These tests run the real main on a simulated machine, with a simulated calculator program.
+import tasks
 import server/scenarios { CommandResult, run_command }
-import ./samples { coasting_json }
+import ./joins { Mismatch }
+import ./report { Report }
+import ./samples { coasting_json, on_line }
+import ./trajectory { Answer, Request }
 
-fn with_flight(text: Str, scene: fn()) {
-  scenarios.run(main, autostart: false, files: [("flight.json", text)], scene)
+// Takes a minute over each slice, and knows of an engine that adds 1 to the speed as the slice
+// ends. With `--crash-at SECOND`, it fails on the slice that starts then.
+fn engine() -> u8 {
+  request = json.decode<Request>(io.read_stdin()) catch e { return io.report(2, "{e}") }
+  if Env.args() is [_, second] and second.to_int() == request.span.from {
+    return io.report(9, "crashed")
+  }
+
+  _ = tasks.sleep(1m)
+  speed = request.start.velocity.x
+  end = on_line(request.start.position.x + speed * F64(request.span.seconds()), speed + 1.0)
+  Console.print(json.encode(Answer { request, end }))
+  0
 }
 
-test "the rough pass is printed" with scenarios {
+fn with_flight(text: Str, scene: fn()) {
+  scenarios.run(
+    main,
+    autostart: false,
+    files: [("flight.json", text)],
+    other_programs: _ => engine(),
+    scene,
+  )
+}
+
+fn report_in(run: CommandResult) -> Report {
+  json.decode<Report>(run.stdout) catch e { panic("the report can't be read") }
+}
+
+test "a flight settles on the accurate path" with scenarios {
   with_flight(coasting_json, () => {
-    last = `{"span":{"from":9,"to":12},"start":{"position":{"x":19,"y":0,"z":0}`
-    expect run_command("flight.json").stdout.contains(last)
+    run = run_command("flight.json --calculator engine")
+    expect run.exit_code == 0
+    expect run.stderr == "round 1: 1 of 4 slices are settled\nround 2: 4 of 4 slices are settled\n"
+
+    printed = report_in(run)
+    expect printed.outcome == :settled and printed.rounds == 2 and printed.settled_until == 12
+    expect printed.path.filter_map(leg => leg.end)
+      == [on_line(7.0, 3.0), on_line(16.0, 4.0), on_line(28.0, 5.0), on_line(43.0, 6.0)]
+  })
+}
+
+test "at the round limit, the open joins are reported" with scenarios {
+  with_flight(coasting_json, () => {
+    run = run_command("flight.json -c engine --max-rounds 1")
+    printed = report_in(run)
+    expect run.exit_code == 1 and printed.outcome == :round_limit and printed.settled_until == 3
+    expect printed.joins.map(join => join.at) == [3, 6, 9]
+    expect printed.joins.all(join => join.mismatch == Mismatch { position: 0.0, velocity: 1.0 })
+  })
+}
+
+test "the jobs run side by side" with scenarios {
+  with_flight(coasting_json, () => {
+    (jobs, time) = each((1, 4m), (2, 2m), (4, 1m))
+    began = Clock.monotonic()
+    _ = run_command("flight.json -c engine --max-rounds 1 --jobs {jobs}")
+    expect time <= Clock.monotonic() - began < time + 10s
+  })
+}
+
+test "when the calculator fails, the settled part is still reported" with scenarios {
+  with_flight(coasting_json, () => {
+    run = run_command("flight.json -c engine -- --crash-at 6")
+    printed = report_in(run)
+    expect run.exit_code == 1 and printed.outcome == :calculator_failed
+    expect printed.settled_until == 6
+    expect run.stderr.contains(
+      "the calculator failed on seconds 6 to 9: it exited with code 9: crashed\n"
+    )
+  })
+}
+
+test "whatever fails, a report that's printed is true" with scenarios {
+  with_flight(coasting_json, () => {
+    run = simulate(() => run_command("flight.json -c engine -j 2"))
+    if run.exit_code != 0 and run.stdout.is_empty() { return }
+    printed = report_in(run)
+    settled_ends = printed.path.filter(leg => leg.settled).filter_map(leg => leg.end?.position.x)
+    expect settled_ends == [7.0, 16.0, 28.0, 43.0][..printed.settled_until / 3]
+    expect (run.exit_code == 0) == (printed.settled_until == 12)
   })
 }
 
 test "a flight that's missing or wrong is refused" with scenarios {
   with_flight(coasting_json.replace("12", "3"), () => {
-    expect run_command("other.json") == CommandResult {
+    expect run_command("other.json -c engine") == CommandResult {
       exit_code: 2,
       stderr: "trajectory: can't read the flight: \"other.json\": no such file or folder\n",
     }
 
-    expect run_command("flight.json") == CommandResult {
+    expect run_command("flight.json -c engine") == CommandResult {
       exit_code: 2,
       stderr: "trajectory: can't read the flight: there are more slices than seconds\n",
     }

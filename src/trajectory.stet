@@ -12,6 +12,7 @@ pub data Request { span: Span, start: State }
 pub data Answer { request: Request, end: State }
 
 pub Request is Json
+pub Answer is Json
 
 pub data Slice { request: Request, answer: Answer? = none }
 

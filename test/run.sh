@@ -11,5 +11,8 @@ cat > flight.json <<'END'
   "tolerance": {"position": 0.5, "velocity": 0.25}
 }
 END
-"$PROGRAM" flight.json > out
-grep -qF '"x":19' out
+
+code=0
+"$PROGRAM" flight.json --calculator false > out || code=$?
+test "$code" = 1
+grep -qF '"outcome": "calculator_failed"' out

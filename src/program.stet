@@ -1,0 +1,38 @@
+// A calculator that's another program. It's started for each slice, reads a request on its standard
+// input, and writes an answer on its standard output.
+import exec
+import json
+import ./calculator { Calculator }
+import ./trajectory { Answer, Request }
+
+pub data Program { command: Command }
+
+pub Program is Calculator {
+  fn calculate(self, request: Request) -> Calculator.calculate {
+    // In a tree, stopping a wrapper script also stops whatever it started.
+    options = exec.Start { input_permit: exec.any_input(), group: :tree(0s) }
+    run = exec.run(@command, options, input: "{json.encode(request)}\n".bytes) catch e {
+      return :failed("{e}")
+    }
+
+    output = run.output_if_ok() else return :failed(describe_failure(run))
+
+    // A calculator may add fields of its own, such as its step count.
+    answer = json.decode_strict<Answer>(output, ignores_unknown_names: true) catch e {
+      return :failed("its answer can't be read: {e}")
+    }
+
+    :answered(answer)
+  }
+}
+
+// Says how the program ended, with the last line of its errors, which usually has the reason.
+fn describe_failure(run: exec.RunResult) -> Text {
+  ending = match run.status {
+    :killed(signal) => "it was killed by signal {signal}"
+    else => "it exited with code {run.code()}"
+  }
+
+  errors = run.error.utf8_lossy()
+  if errors.trim().lines().last() is some(line) { "{ending}: {line}" } else { ending }
+}

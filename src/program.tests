@@ -1,0 +1,47 @@
+import exec { FakeExec, FakeStreams, Script, Scripts }
+import ./samples { on_line }
+import ./spans { Span }
+
+with Exec, Scripts = FakeExec.new(), Net = FakeStreams.new()
+
+const request_json = `{"span":{"from":3,"to":6},"start":{"position":{"x":0.1,"y":0,"z":0},"velocity":{"x":2,"y":0,"z":0}}}`
+const end_json = `{"position":{"x":6.1,"y":0,"z":0},"velocity":{"x":2,"y":0,"z":0}}`
+const answer_json = "\{\"request\":{request_json},\"end\":{end_json},\"steps\":30}"
+
+fn request() -> Request {
+  Request { span: Span { from: 3, to: 6 }, start: on_line(0.1, 2.0) }
+}
+
+fn reply_from(script: Script) -> Calculator.calculate {
+  Exec.register("calc", script)
+  with Calculator = Program { command: "calc" } { Calculator.calculate(request()) }
+}
+
+fn printing(output: Str) -> Script { Script { steps: [:read_to_end, :stdout(output)] } }
+
+test "the request goes to its input, and the answer comes from its output" {
+  expect reply_from(printing(answer_json))
+    == :answered(Answer { request: request(), end: on_line(6.1, 2.0) })
+  expect Exec.stdin_of(0) == "{request_json}\n"
+}
+
+test "the answer of a program that fails isn't used" {
+  steps: List<exec.ScriptStep> = [
+    :read_to_end,
+    :stdout(answer_json),
+    :stderr("step 1\nno license\n"),
+  ]
+  expect reply_from(Script { code: 7, steps }) == :failed("it exited with code 7: no license")
+}
+
+test "an answer that's damaged or not finite isn't used" {
+  output = each(
+    "",
+    answer_json.first_bytes(150),
+    answer_json + answer_json,
+    answer_json.replace("6.1", `"NaN"`),
+    answer_json.replace("6.1", "1e999"),
+  )
+  expect reply_from(printing(output)) is :failed(reason)
+    and reason.starts_with("its answer can't be read: ")
+}
