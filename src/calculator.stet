@@ -1,6 +1,8 @@
 // The outside calculator, which is accurate but slow.
+import backoff
 import system
 import tasks
+import ./spans { Positive }
 import ./trajectory { Answer, Request }
 
 pub port Calculator {
@@ -29,16 +31,19 @@ fn ask_once(request: Request) -> Answer {
   }
 }
 
-// Returns none if the task is canceled, or if the calculator gives no result, which is logged.
-pub fn ask(request: Request) -> Answer? {
+// Returns none if the task is canceled, or if no attempt gives a result. Each failure is logged.
+pub fn ask(request: Request, attempts: Positive) -> Answer? {
   claim if result is some(answer) { answer.request == request }
 
-  ask_once(request) catch problem {
-    if not tasks.is_canceled() {
+  var pauses = backoff.Backoff.new(max_attempts: attempts, first_delay: 500ms)
+  loop {
+    answer = ask_once(request) catch problem {
+      if tasks.is_canceled() { return none }
       span = request.span
       Log.line("the calculator failed on seconds {span.from} to {span.to}: {problem}")
+      if pauses.wait() { continue } else { return none }
     }
 
-    return none
+    return answer
   }
 }

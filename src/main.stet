@@ -18,12 +18,16 @@ import ./trajectory
 const exit_bad_input: u8 = 2
 const exit_output_lost: u8 = 3
 
+type Timeout = Duration where it > 0s, "has to be more than 0s"
+
 // Computes a spacecraft's path by refining its time slices in parallel.
 data Options {
   flight: cli.File,         // a JSON file that describes the flight
   arguments: List<Text>,    // passed on to the calculator
   calculator: cli.Setting,  // the accurate calculator, which is run for each slice
   jobs: Positive?,          // how many slices to run at once (default: one for each processor)
+  attempts: Positive = 3,   // how many times to try a slice in one round
+  timeout: Timeout?,        // stop an attempt that takes longer than this, such as 10m
   max_rounds: Positive?,    // stop after this many rounds, even if some slices aren't settled
 }
 
@@ -50,9 +54,15 @@ fn main() -> u8 {
   }
 
   var path = trajectory.rough_pass(plan) catch e { return report_error(exit_bad_input, "{e}") }
-  limits = Limits { jobs: options.jobs else cores.count(), max_rounds: options.max_rounds }
+  limits = Limits {
+    jobs: options.jobs else cores.count(),
+    attempts: options.attempts,
+    max_rounds: options.max_rounds,
+  }
+
   command = exec.any_program(options.calculator.setting(), options.arguments)
-  ending = with Calculator = Program { command } { parareal.solve(edit path, limits) }
+  outside = Program { command, timeout: options.timeout else forever }
+  ending = with Calculator = outside { parareal.solve(edit path, limits) }
 
   io.write_stdout("{json.pretty(json.encode(report.of(path, ending)))}\n") catch e {
     return report_error(exit_output_lost, "the output is incomplete: {e}")

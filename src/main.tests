@@ -79,6 +79,26 @@ test "when the calculator fails, the settled part is still reported" with scenar
   })
 }
 
+test "a calculator that takes too long is stopped, and tried again" with scenarios {
+  with_flight(coasting_json, () => {
+    run = run_command("flight.json -c engine -j 1 --timeout 30s --attempts 2")
+    expect run.exit_code == 1 and report_in(run).outcome == :calculator_failed
+    expect run.stderr
+      == "the calculator failed on seconds 0 to 3: \"engine\": it timed out\n".repeat(2)
+        + "round 1: 0 of 4 slices are settled\n"
+
+    // The limit is on each attempt, and not on the run.
+    expect run_command("flight.json -c engine -j 1 --timeout 61s").exit_code == 0
+  })
+}
+
+test "a limit of zero is refused" with scenarios {
+  with_flight(coasting_json, () => {
+    option = each("--jobs 0", "--attempts 0", "--timeout 0s", "--max-rounds 0")
+    expect run_command("flight.json -c engine {option}").exit_code == 2
+  })
+}
+
 test "whatever fails, a report that's printed is true" with scenarios {
   with_flight(coasting_json, () => {
     run = simulate(() => run_command("flight.json -c engine -j 2"))

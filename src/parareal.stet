@@ -6,7 +6,8 @@ import ./spans { Positive }
 import ./trajectory { Trajectory, keeps_settled_part, next_starts_exactly }
 
 pub data Limits {
-  jobs: Positive,  // how many slices the calculator may work on at once
+  jobs: Positive,          // how many slices the calculator may work on at once
+  attempts: Positive = 1,  // for each slice, in each round
   max_rounds: Positive? = none,
 }
 
@@ -23,7 +24,7 @@ fn refine(edit path: Trajectory, limits: Limits) {
     .filled_by(path.slices.size, index => index)
     .filter(index => path.slices[index].answer is none)
   answers = tasks.map(waiting, max_tasks: limits.jobs, index => {
-    answer = calculator.ask(path.slices[index].request)
+    answer = calculator.ask(path.slices[index].request, limits.attempts)
 
     // A later slice may fail just because its start is a poor guess, and the next round mends
     // that. But this one's start is final, and nothing can settle without it.

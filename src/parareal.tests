@@ -93,6 +93,20 @@ test "a failure on a guessed start doesn't end the run"
   expect path.settled_end() == serial_end(path)
 }
 
+test "a second attempt saves a run that one failure would end"
+    with Calculator = FakeCalculator { trouble: :fails_once } {
+  (attempts, outcome) = each((1, Outcome.calculator_failed), (2, Outcome.settled))
+  var path = orbit(3)
+  expect solve(edit path, Limits { jobs: 3, attempts }).outcome == outcome
+}
+
+test "a slice is tried only as often as the limit says"
+    with Calculator = FakeCalculator { trouble: :always_fails } {
+  var path = orbit(1)
+  expect solve(edit path, Limits { jobs: 1, attempts: 3 }).outcome == :calculator_failed
+  expect Calculator.calculate.calls.size == 3
+}
+
 test "a slice that never gets its own result ends the run, with the earlier ones settled"
     with Calculator = FakeCalculator {
       trouble: each(Trouble.always_fails, Trouble.stale),

@@ -5,13 +5,18 @@ import json
 import ./calculator { Calculator }
 import ./trajectory { Answer, Request }
 
-pub data Program { command: Command }
+pub data Program { command: Command, timeout: Duration = forever }
 
 pub Program is Calculator {
   fn calculate(self, request: Request) -> Calculator.calculate {
     // In a tree, stopping a wrapper script also stops whatever it started.
     options = exec.Start { input_permit: exec.any_input(), group: :tree(0s) }
-    run = exec.run(@command, options, input: "{json.encode(request)}\n".bytes) catch e {
+    run = exec.run(
+      @command,
+      options,
+      timeout: @timeout,
+      input: "{json.encode(request)}\n".bytes,
+    ) catch e {
       return :failed("{e}")
     }
 
