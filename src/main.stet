@@ -6,6 +6,7 @@ import cores
 import exec
 import io
 import json
+import sockets
 import system
 import ./calculator { Calculator }
 import ./flight
@@ -17,6 +18,10 @@ import ./trajectory
 
 const exit_bad_input: u8 = 2
 const exit_output_lost: u8 = 3
+
+// How long a run has to stop after a signal. It first has to finish any correction that it has
+// begun.
+const grace_period = 1m
 
 type Timeout = Duration where it > 0s, "has to be more than 0s"
 
@@ -62,11 +67,16 @@ fn main() -> u8 {
 
   command = exec.any_program(options.calculator.setting(), options.arguments)
   outside = Program { command, timeout: options.timeout else forever }
-  ending = with Calculator = outside { parareal.solve(edit path, limits) }
+
+  // A signal stops the calculators, and what has settled so far is still printed.
+  (ending, received) = with Calculator = outside {
+    sockets.until_signal([:int, :term, :hup], grace_period, () => parareal.solve(edit path, limits))
+  }
 
   io.write_stdout("{json.pretty(json.encode(report.of(path, ending)))}\n") catch e {
     return report_error(exit_output_lost, "the output is incomplete: {e}")
   }
 
+  if received is some(signal) { Signals.exit_with_signal(signal) }
   exit_code(ending.outcome)
 }

@@ -1,6 +1,6 @@
 // These tests run the real main on a simulated machine, with a simulated calculator program.
 import tasks
-import server/scenarios { CommandResult, run_command }
+import server/scenarios { CommandResult, run_command, start_command }
 import ./joins { Mismatch }
 import ./report { Report }
 import ./samples { coasting_json, on_line }
@@ -89,6 +89,18 @@ test "a calculator that takes too long is stopped, and tried again" with scenari
 
     // The limit is on each attempt, and not on the run.
     expect run_command("flight.json -c engine -j 1 --timeout 61s").exit_code == 0
+  })
+}
+
+test "after Ctrl-C, the settled part is still reported" with scenarios {
+  with_flight(coasting_json, () => {
+    process = start_command("flight.json -c engine -j 4")
+    _ = tasks.sleep(90s)
+    process.signal(:int)
+    expect process.wait_for_exit(5s) == 130
+
+    printed = json.decode<Report>(process.stdout()) catch _ { panic("the report can't be read") }
+    expect printed.outcome == :interrupted and printed.settled_until == 3
   })
 }
 
