@@ -45,3 +45,20 @@ test "an answer that's damaged or not finite isn't used" {
   expect reply_from(printing(output)) is :failed(reason)
     and reason.starts_with("its answer can't be read: ")
 }
+
+fn reply_with_waypoints(times: [Int]) -> Calculator.calculate {
+  points = times.map(at => "\{\"at\":{at},\"state\":{end_json}}").join(",")
+  reply_from(printing(answer_json.replace(`"steps":30`, "\"waypoints\":[{points}]")))
+}
+
+test "waypoints are read" {
+  expect reply_with_waypoints([4, 5]) is :answered(answer)
+    and answer.waypoints.map(point => point.at) == [4, 5]
+}
+
+test "waypoints that would repeat a second or go back in time are refused" {
+  (first, second) = each((3, 4), (5, 6), (4, 4), (5, 4))
+  expect reply_with_waypoints([first, second]) == :failed(
+    "its answer can't be read: the waypoints have to be in order, between the span's ends"
+  )
+}

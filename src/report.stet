@@ -4,7 +4,7 @@ import ./joins { Mismatch }
 import ./parareal { Ending, Outcome }
 import ./spans { Span }
 import ./state { State }
-import ./trajectory { Trajectory, mismatch_before }
+import ./trajectory { Trajectory, Waypoint, mismatch_before }
 
 pub data Report {
   outcome: Outcome,
@@ -16,8 +16,9 @@ pub data Report {
 
 pub data Join { at: Int, mismatch: Mismatch? }
 
-// One slice of the path. It has no end if the calculator has given no result for this start.
-pub data Leg { span: Span, settled: Bool, start: State, end: State? }
+// One slice of the path. It has no waypoints and no end if the calculator has given no result for
+// this start.
+pub data Leg { span: Span, settled: Bool, start: State, waypoints: List<Waypoint>, end: State? }
 
 pub Report is Json
 pub Join is Json { writes_null = true }
@@ -29,6 +30,7 @@ fn leg(path: Trajectory, index: Int) -> Leg {
     span: slice.request.span,
     settled: index < path.settled,
     start: slice.request.start,
+    waypoints: slice.answer?.waypoints else [],
     end: slice.answer?.end,
   }
 }
@@ -42,13 +44,16 @@ pub fn of(path: Trajectory, ending: Ending) -> Report {
   claim spans.is_tiling(result.path.map(leg => leg.span), path.plan.duration)
   claim identical(result.path[0].start, path.plan.start)
 
-  // An end is shown only beside the span and the start that it was computed from.
+  // A result is shown only beside the span and the start that it was computed from.
   claim every index, leg in result.path {
     if leg.end is some(end) {
       path.slices[index].answer is some(answer)
         and answer.request.span == leg.span
         and answer.request.start == leg.start
         and answer.end == end
+        and identical(answer.waypoints, leg.waypoints)
+    } else {
+      leg.waypoints.is_empty()
     }
   }
 

@@ -24,7 +24,15 @@ test "what isn't known is written as null" {
       + `{"at":6,"mismatch":null},{"at":9,"mismatch":null}]`
   expect json.encode(report.path[1])
     == `{"span":{"from":3,"to":6},"settled":false,`
-      + `"start":{"position":{"x":7,"y":0,"z":0},"velocity":{"x":2,"y":0,"z":0}},"end":null}`
+      + `"start":{"position":{"x":7,"y":0,"z":0},"velocity":{"x":2,"y":0,"z":0}},"waypoints":[],"end":null}`
+}
+
+test "a leg has the waypoints of its result" {
+  var path = rough_pass(coasting())
+  waypoints: List<Waypoint> = [Waypoint { at: 4, state: on_line(9.0, 2.0) }]
+  expect path.record(1, Answer { request: path.slices[1].request, end: on_line(13.0), waypoints })
+  report = of(path, Ending { outcome: :interrupted, rounds: 1 })
+  expect report.path.map(leg => leg.waypoints) == [[], waypoints, [], []]
 }
 
 test "a state is written with all of its digits" (state: State) {
