@@ -1,0 +1,48 @@
+#!/usr/bin/env python3
+"""A sample accurate calculator for Earth orbits, in km and seconds.
+
+Unlike the rough pass it knows of the Earth's bulge (J2), and it takes steps of one second.
+"""
+import json
+import math
+import sys
+
+MU = 398600.4418
+RADIUS = 6378.137
+J2 = 1.08262668e-3
+WAYPOINT_SECONDS = 300
+
+
+def rate(motion):
+    x, y, z, vx, vy, vz = motion
+    r = math.hypot(x, y, z)
+    if r < RADIUS:
+        sys.exit("the spacecraft hit the ground")
+    pull = -MU / r**3
+    bulge = 1.5 * J2 * (RADIUS / r) ** 2
+    level = pull * (1 + bulge * (1 - 5 * (z / r) ** 2))
+    return [vx, vy, vz, level * x, level * y, (level + 2 * pull * bulge) * z]
+
+
+def one_second_after(motion):
+    a = rate(motion)
+    b = rate([m + k / 2 for m, k in zip(motion, a)])
+    c = rate([m + k / 2 for m, k in zip(motion, b)])
+    d = rate([m + k for m, k in zip(motion, c)])
+    return [m + (i + 2 * j + 2 * k + n) / 6 for m, i, j, k, n in zip(motion, a, b, c, d)]
+
+
+def as_state(motion):
+    return {"position": dict(zip("xyz", motion[:3])), "velocity": dict(zip("xyz", motion[3:]))}
+
+
+request = json.load(sys.stdin)
+span, start = request["span"], request["start"]
+motion = [start[part][axis] for part in ("position", "velocity") for axis in "xyz"]
+waypoints = []
+for second in range(span["from"], span["to"]):
+    if second > span["from"] and second % WAYPOINT_SECONDS == 0:
+        waypoints.append({"at": second, "state": as_state(motion)})
+    motion = one_second_after(motion)
+
+json.dump({"request": request, "end": as_state(motion), "waypoints": waypoints}, sys.stdout)

@@ -1,0 +1,57 @@
+#!/usr/bin/env python3
+"""Runs the example through the built program, and compares it with one serial calculation."""
+import json
+import math
+import os
+import pathlib
+import subprocess
+import sys
+
+EXAMPLE = pathlib.Path(__file__).resolve().parent.parent / "example"
+CALCULATOR = [sys.executable, str(EXAMPLE / "calculator.py")]
+FLIGHT = json.loads((EXAMPLE / "flight.json").read_text())
+
+
+def run(command, given=None):
+    return json.loads(subprocess.check_output(command, input=given, text=True))
+
+
+def solve(flight):
+    pathlib.Path("flight.json").write_text(json.dumps(flight))
+    return run([os.environ["PROGRAM"], "flight.json", "--calculator", *CALCULATOR])
+
+
+def timeline(legs):
+    """Each waypoint and each end, as a pair of a time and a state."""
+    points = []
+    for leg in legs:
+        points += [(point["at"], point["state"]) for point in leg["waypoints"]]
+        points.append((leg["span"]["to"], leg["end"]))
+    return points
+
+
+def distance(a, b, part):
+    return math.dist(*([state[part][axis] for axis in "xyz"] for state in (a, b)))
+
+
+whole = {"span": {"from": 0, "to": FLIGHT["duration"]}, "start": FLIGHT["start"]}
+serial = timeline([whole | run(CALCULATOR, json.dumps(whole))])
+
+# The example settles early, and its whole path is within a meter of the serial one.
+report = solve(FLIGHT)
+legs = report["path"]
+assert report["settled_until"] == FLIGHT["duration"]
+assert report["rounds"] <= FLIGHT["slices"] / 3, report["rounds"]
+for (at, state), (serial_at, serial_state) in zip(timeline(legs), serial, strict=True):
+    assert at == serial_at and distance(state, serial_state, "position") < 0.001, at
+
+# The mismatches that it prints are the real ones, and are within tolerance.
+for before, join, after in zip(legs[:-1], report["joins"], legs[1:], strict=True):
+    assert before["span"]["to"] == join["at"] == after["span"]["from"]
+    for part, limit in FLIGHT["tolerance"].items():
+        gap = distance(before["end"], after["start"], part)
+        assert gap <= limit and math.isclose(gap, join["mismatch"][part]), join
+
+# With no tolerance, not a digit is lost on the way to the calculator and back.
+exact = solve(FLIGHT | {"slices": 6, "tolerance": {"position": 0, "velocity": 0}})
+assert timeline(exact["path"]) == serial
