@@ -1,18 +1,78 @@
 #!/bin/sh
-# Tests the output and exit codes of the built program, $PROGRAM. It runs in an empty folder.
+# Tests the built program, $PROGRAM, with real child processes. It runs in an empty folder.
 set -eu
 
-cat > flight.json <<'END'
+# Writes the flight of a spacecraft that's at rest in empty space, given its duration and slices.
+write_flight() {
+  cat > flight.json <<END
 {
-  "start": {"position": {"x": 1, "y": 0, "z": 0}, "velocity": {"x": 2, "y": 0, "z": 0}},
-  "duration": 12,
-  "slices": 4,
-  "gravity": {"mu": 0, "step": 3},
-  "tolerance": {"position": 0.5, "velocity": 0.25}
+  "start": {"position": {"x": 1, "y": 0, "z": 0}, "velocity": {"x": 0, "y": 0, "z": 0}},
+  "duration": $1,
+  "slices": $2,
+  "gravity": {"mu": 0, "step": 30},
+  "tolerance": {"position": 0, "velocity": 0}
 }
 END
+}
 
+# A calculator for that flight, which ends each slice where it starts.
+cat > at_rest <<'END'
+#!/bin/sh
+exec sed 's/.*"start":\(.*\)}$/{"request":&,"end":\1}/'
+END
+chmod +x at_rest
+
+# Runs the flight with these options, and checks the exit code.
+expect_exit() {
+  expected_code=$1
+  shift
+  code=0
+  "$PROGRAM" flight.json "$@" > out 2> err || code=$?
+  [ "$code" = "$expected_code" ] || { echo "$*: exit code $code: $(cat err)"; exit 1; }
+}
+
+expect_text() {
+  grep -qF -- "$2" "$1" || { echo "expected '$2' in $1, but got: $(head -c 2000 "$1")"; exit 1; }
+}
+
+write_flight 12 4
+expect_exit 1 --calculator false
+expect_text out '"outcome": "calculator_failed"'
+
+expect_exit 1 --calculator ./missing --attempts 1
+expect_text err 'no such file or folder'
+
+# No calculator answers until all four have started.
+mkdir started
+expect_exit 0 --jobs 4 --attempts 1 --timeout 30s --calculator sh -- -c '
+  touch started/$$
+  until [ "$(ls started | wc -l)" -eq 4 ]; do sleep 0.05; done
+  exec ./at_rest'
+
+# The first slice is answered. The second's calculator starts a helper, and then stops the run.
+# The run is a background job so that its process id can be known.
+"$PROGRAM" flight.json --jobs 1 --calculator sh -- -c '
+  mkdir answered 2> /dev/null && exec ./at_rest
+  sleep 60 &
+  echo $! > helper_id
+  until [ -s run_id ]; do sleep 0.05; done
+  kill -TERM "$(cat run_id)"
+  wait' > out 2> err &
+echo $! > run_id
 code=0
-"$PROGRAM" flight.json --calculator false > out || code=$?
-test "$code" = 1
-grep -qF '"outcome": "calculator_failed"' out
+wait $! || code=$?
+[ "$code" = 143 ] || { echo "exit code $code after SIGTERM"; exit 1; }
+expect_text out '"outcome": "interrupted"'
+expect_text out '"settled_until": 3,'
+if kill -0 "$(cat helper_id)" 2> /dev/null; then echo "a helper outlived the run"; exit 1; fi
+
+# A report that can't be written isn't a success.
+code=0
+"$PROGRAM" flight.json --calculator ./at_rest > /dev/full 2> err || code=$?
+[ "$code" = 3 ] || { echo "exit code $code on a full disk"; exit 1; }
+
+# Ten years, in thousands of slices.
+write_flight 315576000 5000
+expect_exit 0 --jobs 32 --calculator ./at_rest
+expect_text out '"settled_until": 315576000,'
+[ "$(grep -c '"settled": true' out)" = 5000 ]
