@@ -1,6 +1,8 @@
 // trajectory FLIGHT --calculator PROGRAM [-- ARGUMENT...]
 //
 // Reads a flight, has the calculator refine its slices, and prints a report as JSON.
+must only panic explicitly
+
 import cli
 import cores
 import exec

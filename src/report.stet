@@ -25,6 +25,8 @@ pub Join is Json { writes_null = true }
 pub Leg is Json { writes_null = true }
 
 fn leg(path: Trajectory, index: Int) -> Leg {
+  require 0 <= index < path.slices.size
+
   slice = path.slices[index]
   Leg {
     span: slice.request.span,
@@ -36,6 +38,8 @@ fn leg(path: Trajectory, index: Int) -> Leg {
 }
 
 fn join_before(path: Trajectory, index: Int) -> Join {
+  require 1 <= index < path.slices.size
+
   Join { at: path.slices[index].request.span.from, mismatch: mismatch_before(path.slices, index) }
 }
 
