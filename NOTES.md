@@ -19,3 +19,19 @@
 4. My path begins at the state that I gave, and a part that has settled never changes.
 5. If the calculator answers, every round settles at least one more slice, so my run ends.
 6. A run that stops early still gives me what has settled, and never passes for a finished one.
+
+## Other rules that a user would notice
+- Slices differ in length by at most a second, and the longer ones come first.
+- A flight has at least one second for each slice. There's no upper limit on either, so a huge
+  number of slices can use up the memory, at about 1 KB each.
+- A flight file with an unknown field is refused. An answer with one is accepted.
+- A flight whose first rough pass overflows, or lands exactly on the origin, is refused. If that
+  happens in a later correction, the next slice just starts at the best end that's known.
+- A mismatch that's exactly on the tolerance is within it. One too large for a float is printed as
+  `"Infinity"`.
+- The report is the same for any number of jobs, if the calculator always gives the same answers.
+- A slice whose start didn't change keeps its result, and isn't sent again.
+- The pause between attempts starts at up to half a second, and doubles up to 10 seconds.
+- A calculator that leaves a process running when it exits has failed, and that process is killed.
+- Of a calculator's standard error, only the last line is shown, and only if it fails.
+- A signal during the first rough pass ends the run with no report, since nothing has settled yet.

@@ -1,3 +1,84 @@
 # Trajectory in Time Slices
 
-Computes a long spacecraft path by refining its time slices in parallel. SPEC.md has the brief.
+Computes a long spacecraft path on many processors, by the parareal method. It makes a rough pass
+with simple gravity steps, sends each time slice to your accurate calculator, carries the
+differences forward into better starting states, and repeats until the joins agree.
+
+    stet build
+    tmp/main example/flight.json --calculator example/calculator.py > report.json
+
+The example is six hours of a low Earth orbit, and its calculator needs Python 3. Its 24 slices
+settle in 6 rounds. Each round sends every unsettled slice again, so a run only beats the calculator
+alone if you have more processors than it takes rounds.
+
+| Option | Meaning |
+|-|-|
+| `--jobs N` | How many slices run at once. The default is one for each processor. |
+| `--attempts N` | How many times a slice is tried in one round. The default is 3. |
+| `--timeout 10m` | Stops an attempt that takes longer. There's no limit by default. |
+| `--max-rounds N` | Stops after this many rounds, even if some slices aren't settled. |
+| `-- ARGUMENT...` | Passed on to the calculator. |
+
+## The flight
+See [example/flight.json](example/flight.json). Time is in seconds from the start of the flight, and
+any one unit of length will do.
+
+| Field | Meaning |
+|-|-|
+| `start` | The first state: a `position` and a `velocity`, each with `x`, `y` and `z`. |
+| `duration`, `slices` | The flight's length in whole seconds, and how many slices to cut it into. |
+| `gravity` | For the rough pass: the `mu` of a point mass at the origin, and the longest `step` in whole seconds. |
+| `tolerance` | How far apart the `position` and the `velocity` may be at a join. |
+
+**The tolerance is for each join, and not for the whole path.** Small jumps grow along an orbit: over
+a day, joins within 1 m and 1 mm/s moved the example's end by 200 m. A tolerance of 0 gives just what
+running the slices one after another would.
+
+## The calculator
+It's started once for each slice, and reads a request on its standard input:
+
+    {"span": {"from": 0, "to": 900}, "start": STATE}
+
+It writes an answer on its standard output, and exits with 0:
+
+    {"request": REQUEST, "end": STATE, "waypoints": [{"at": 300, "state": STATE}]}
+
+`request` repeats what it computed from, with all of its digits, or the answer is refused.
+`waypoints` is optional. Their times are whole seconds, in order, strictly between `from` and `to`.
+
+A failure on a later slice doesn't end the run, since its start may only be a poor guess. The run
+stops when the first unsettled slice has used up its attempts.
+
+## The report
+It's printed as JSON, while progress and failures go to standard error.
+
+| Field | Meaning |
+|-|-|
+| `outcome` | `settled`, `round_limit`, `calculator_failed` or `interrupted`. |
+| `rounds` | How many rounds were run. |
+| `settled_until` | The time that the settled part reaches. Anything after it is provisional. |
+| `joins` | Each join's time, `at`, and its `mismatch` in position and velocity. That's null if the slice before it has no result. |
+| `path` | Each slice's `span`, whether it's `settled`, and its `start`, `waypoints` and `end`. The end is null if it has no result. |
+
+The exit code is 0 if the whole flight is settled, 1 if only a part or none is, 2 for a bad command
+line or flight, and 3 if the report couldn't be written. SIGINT, SIGTERM or SIGHUP stops the
+calculators and prints the report, and the program then ends by that signal.
+
+## What's proved, and what's only tested
+Proved, for every flight and whatever the calculator answers:
+- The slices cover every whole second of the flight exactly once.
+- A slice is reported as settled exactly when all the earlier ones are, it has a result, and its
+  join's mismatch is within tolerance. `settled_until` is where those slices end. Measuring the
+  distance between two states is only tested.
+- A result is kept and reported only with the span and the starting state that it names. That the
+  calculator really computed from them is taken on trust.
+- The path begins at the flight's starting state, and a settled slice never changes.
+- After each correction, recording a result for the first unsettled slice settles it. A run takes no
+  more rounds than it has slices, or than `--max-rounds`.
+- The outcome is `settled` exactly when every slice is.
+
+Checked at run time: each state is finite, and waypoints are in order inside their slice.
+
+Only tested: the rough steps, the correction's arithmetic and how fast it converges, that a working
+calculator's answers all get recorded, the limit on jobs, attempts, timeouts, signals, exit codes and
+the JSON. The tests compare whole runs with a serial calculation, and simulate lost and late answers.

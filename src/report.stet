@@ -70,6 +70,7 @@ pub fn of(path: Trajectory, ending: Ending) -> Report {
       )
   }
 
+  // An analyst who checks the report against the rule for settling agrees with every flag.
   claim every index, leg in result.path {
     leg.settled
       == (leg.end is not none
