@@ -34,4 +34,5 @@
 - The pause between attempts starts at up to half a second, and doubles up to 10 seconds.
 - A calculator that leaves a process running when it exits has failed, and that process is killed.
 - Of a calculator's standard error, only the last line is shown, and only if it fails.
+- A signal during a correction drops that correction, so the report has the last round's results.
 - A signal during the first rough pass ends the run with no report, since nothing has settled yet.

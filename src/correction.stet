@@ -1,14 +1,15 @@
 // Parareal's correction, which carries the differences at the joins forward into better starts.
+import tasks
 import ./gravity { Gravity }
 import ./state { State }
 import ./trajectory { Request, Trajectory, keeps_settled_part, next_starts_exactly }
 
 // Estimates where a slice ends if it starts from `new_start`, given that it ends at `end` when it
 // starts as `request` says. The rough calculator only supplies the difference between the two, so
-// most of its error cancels.
+// most of its error cancels. A signal can cut the work short, since one slice may take minutes.
 fn moved_end(gravity: Gravity, request: Request, end: State, new_start: State) -> State? {
-  before = try gravity.fly(request.start, request.span)
-  after = try gravity.fly(new_start, request.span)
+  before = try gravity.fly(request.start, request.span, tasks.yield_now)
+  after = try gravity.fly(new_start, request.span, tasks.yield_now)
   State.if_finite(
     end.position + (after.position - before.position),
     end.velocity + (after.velocity - before.velocity),
@@ -35,10 +36,14 @@ fn better_starts(path: Trajectory) -> List<State> {
   starts
 }
 
-pub fn correct(edit path: Trajectory) {
+// Returns false, and changes nothing, if the task is canceled.
+pub fn correct(edit path: Trajectory) -> Bool {
   require 0 < path.settled < path.slices.size
   claim keeps_settled_part(old path, path)
-  claim next_starts_exactly(path)
+  claim if result { next_starts_exactly(path) } else { identical(path, old path) }
 
-  path.restart(better_starts(path))
+  starts = better_starts(path)
+  if tasks.is_canceled() { return false }
+  path.restart(starts)
+  true
 }

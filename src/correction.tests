@@ -18,21 +18,21 @@ fn answer_slices(edit path: Trajectory, indexes: [Int]) {
 test "a difference that doesn't depend on the state is corrected in one pass" {
   var path = rough_pass(coasting())
   answer_slices(edit path, [0, 1, 2, 3])
-  correct(edit path)
+  expect correct(edit path)
   expect starts(path) == [(1.0, 2.0), (7.0, 3.0), (16.0, 4.0), (28.0, 5.0)]
 }
 
 test "a slice that moves loses its result" {
   var path = rough_pass(coasting())
   answer_slices(edit path, [0, 1, 2, 3])
-  correct(edit path)
+  expect correct(edit path)
   expect path.slices.map(slice => slice.answer is not none) == [true, false, false, false]
 }
 
 test "a slice with no result passes on the earlier corrections" {
   var path = rough_pass(coasting())
   answer_slices(edit path, [0, 2, 3])
-  correct(edit path)
+  expect correct(edit path)
   expect starts(path) == [(1.0, 2.0), (7.0, 3.0), (16.0, 3.0), (25.0, 4.0)]
 }
 
@@ -40,6 +40,14 @@ test "where the rough calculator breaks down, the next slice starts at the accur
   var path = rough_pass(coasting())
   expect path.record(0, Answer { request: path.slices[0].request, end: on_line(0.0, 2.0) })
   answer_slices(edit path, [1])
-  correct(edit path)
+  expect correct(edit path)
   expect starts(path) == [(1.0, 2.0), (0.0, 2.0), (13.0, 3.0), (22.0, 3.0)]
+}
+
+test "a canceled correction leaves the last round's results alone" {
+  var path = rough_pass(coasting())
+  answer_slices(edit path, [0, 1, 2, 3])
+  before = path
+  expect not tasks.limit_waits(0s, () => correct(edit path))
+  expect path == before
 }

@@ -3,6 +3,9 @@ import json { Json }
 import ./spans { Positive, Span }
 import ./state { NonNegative, State, Vector }
 
+// How often a long calculation asks whether to go on. This many steps take under a millisecond.
+const steps_between_checks = 4096
+
 pub data Gravity {
   mu: NonNegative,  // the gravitational constant times the mass
   step: Positive,   // the longest step, in seconds
@@ -30,12 +33,18 @@ fn Gravity.advance(self, motion: Motion, seconds: F64) -> Motion {
   motion + (first + (second + third) * 2.0 + fourth) * (seconds / 6.0)
 }
 
+pub fn to_the_end() -> Bool { true }
+
 // Estimates the state at the end of a span, in equal steps. Returns none if the arithmetic breaks
-// down, as it does at the origin.
-pub fn Gravity.fly(self, start: State, span: Span) -> State? {
+// down, as it does at the origin, or once `may_go_on` returns false.
+pub fn Gravity.fly(self, start: State, span: Span, may_go_on: fn() -> Bool = to_the_end) -> State? {
   steps = span.seconds().ceil_div(@step)
   seconds = F64(span.seconds()) / F64(steps)
   var motion = Motion { position: start.position, velocity: start.velocity }
-  for _ in 0..steps { motion = @advance(motion, seconds) }
+  for taken in 0..steps {
+    if taken % steps_between_checks == 0 and not may_go_on() { return none }
+    motion = @advance(motion, seconds)
+  }
+
   State.if_finite(motion.position, motion.velocity)
 }

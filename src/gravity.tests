@@ -22,3 +22,14 @@ test "it gives no state where its arithmetic breaks down" {
   start = each(on_line(0.0), on_line(1e308, 1e308))
   expect Gravity { mu: earth_mu, step: 10 }.fly(start, Span { from: 0, to: 10 }) is none
 }
+
+test "it can be stopped partway, however long the span is" {
+  endless = Span { from: 0, to: Int.max_value() }
+  var checks = 0
+  end = Gravity { mu: 0.0, step: 1 }.fly(on_line(1.0), endless, () => {
+    checks += 1
+    checks < 3
+  })
+
+  expect end is none and checks == 3
+}

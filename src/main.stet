@@ -21,8 +21,7 @@ import ./trajectory
 const exit_bad_input: u8 = 2
 const exit_output_lost: u8 = 3
 
-// How long a run has to stop after a signal. It first has to finish any correction that it has
-// begun.
+// How long a run has to stop its calculators after a signal.
 const grace_period = 1m
 
 type Timeout = Duration where it > 0s, "has to be more than 0s"

@@ -60,6 +60,6 @@ pub fn solve(edit path: Trajectory, limits: Limits) -> Ending {
     if tasks.is_canceled() { return Ending { outcome: :interrupted, rounds } }
     if path.settled == settled_before { return Ending { outcome: :calculator_failed, rounds } }
     if limits.max_rounds == rounds { return Ending { outcome: :round_limit, rounds } }
-    correction.correct(edit path)
+    if not correction.correct(edit path) { return Ending { outcome: :interrupted, rounds } }
   }
 }
