@@ -44,9 +44,23 @@ fn join_before(path: Trajectory, index: Int) -> Join {
 }
 
 pub fn of(path: Trajectory, ending: Ending) -> Report {
+  proved require (ending.outcome == :settled) == path.is_settled()
+  claim result.outcome == ending.outcome and result.rounds == ending.rounds
   claim result.path.size == path.plan.slices and result.joins.size == result.path.size - 1
   claim spans.is_tiling(result.path.map(leg => leg.span), path.plan.duration)
   claim identical(result.path[0].start, path.plan.start)
+
+  // It shows the run as it stands, and holds back no result and no settled slice.
+  claim every index, slice in path.slices {
+    result.path[index].span == slice.request.span
+      and identical(result.path[index].start, slice.request.start)
+      and identical(result.path[index].end, slice.answer?.end)
+      and result.path[index].settled == (index < path.settled)
+  }
+
+  // A run that stopped early never passes for a finished one, whichever field is read.
+  claim (result.outcome == :settled) == result.path.all(leg => leg.settled)
+  claim (result.outcome == :settled) == (result.settled_until == path.plan.duration)
 
   // A result is shown only beside the span and the start that it was computed from.
   claim every index, leg in result.path {

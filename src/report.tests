@@ -8,7 +8,7 @@ fn report_with(ends: [F64]) -> Report {
     expect path.record(index, Answer { request: path.slices[index].request, end: on_line(x, 2.0) })
   }
 
-  of(path, Ending { outcome: :interrupted, rounds: 1 })
+  of(path, Ending { outcome: if path.is_settled() { :settled } else { :interrupted }, rounds: 1 })
 }
 
 test "the settled part reaches to the first slice that isn't settled" {
