@@ -14,7 +14,7 @@ import ./calculator { Calculator }
 import ./flight
 import ./parareal { Limits, Outcome }
 import ./program { Program }
-import ./report
+import ./report { Report }
 import ./spans { Positive }
 import ./trajectory
 
@@ -53,7 +53,38 @@ fn report_error(code: u8, message: Str) -> u8 {
   io.report(code, "trajectory: {system.unquoted_line(message)}")
 }
 
+fn as_json(summary: Report) -> Text { "{json.pretty(json.encode(summary))}\n" }
+
+// The report on the path as the run left it has been printed, and nothing else has.
+spec fn has_printed_the_run() -> Bool {
+  any parareal.solve(solved, _) returned ending {
+    any report.of(shown, shown_ending) returned summary {
+      identical(shown, solved) and shown_ending == ending and io.printed() == as_json(summary).bytes
+    }
+  }
+}
+
 fn main() -> u8 {
+  // There's one run, of the flight that was read, and with the round limit that was asked for.
+  claim parareal.solve.calls.size <= 1
+  claim before parareal.solve(path, limits) {
+    (any flight.parse(_) returned plan { identical(path.plan, plan) })
+      and any cli.read<Options>(_, _, _, _, _) returned given {
+        limits.max_rounds == given.max_rounds
+      }
+  }
+
+  // Once a flight is accepted, its report is printed however the run ends, unless the write fails.
+  claim trajectory.rough_pass never returned _ or has_printed_the_run() or io.write_stdout failed _
+
+  // The exit code of a run is 0 exactly when the whole flight is settled and printed.
+  claim every parareal.solve(solved, _) returned _ {
+    (result == 0) == (solved.is_settled() and io.write_stdout never failed)
+  }
+
+  // Without a run, only the command line's own answers, such as --help, exit with 0.
+  claim result != 0 or parareal.solve called or cli.read failed _
+
   options = cli.read<Options>("trajectory") catch e { return cli.report(e) }
   plan = flight.parse(io.read(options.flight.path())) catch e {
     return report_error(exit_bad_input, "can't read the flight: {e}")
@@ -74,7 +105,7 @@ fn main() -> u8 {
     sockets.until_signal([:int, :term, :hup], grace_period, () => parareal.solve(edit path, limits))
   }
 
-  io.write_stdout("{json.pretty(json.encode(report.of(path, ending)))}\n") catch e {
+  io.write_stdout(as_json(report.of(path, ending))) catch e {
     return report_error(exit_output_lost, "the output is incomplete: {e}")
   }
 
