@@ -34,6 +34,17 @@ fn ask_once(request: Request) -> Answer {
 // Returns none if the task is canceled, or if no attempt gives a result. Each failure is logged.
 pub fn ask(request: Request, attempts: Positive) -> Answer? {
   claim if result is some(answer) { answer.request == request }
+  claim before Calculator.calculate(asked) { identical(asked, request) }
+  claim 1 <= Calculator.calculate.calls.size <= attempts
+
+  // It returns the calculator's own answer, and never drops one that's for this request.
+  claim if result is some(answer) {
+    any Calculator.calculate(_) returned :answered(given) { identical(given, answer) }
+  }
+
+  claim every Calculator.calculate(_) returned reply {
+    if reply is :answered(given) and given.request == request { result is not none }
+  }
 
   var pauses = backoff.Backoff.new(max_attempts: attempts, first_delay: 500ms)
   loop {

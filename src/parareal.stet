@@ -15,14 +15,28 @@ pub type Outcome = settled | round_limit | calculator_failed | interrupted
 
 pub data Ending { outcome: Outcome, rounds: Int }
 
+// The calculator was asked for the first unsettled slice, from its present start, and gave no
+// result.
+spec fn went_unanswered(path: Trajectory) -> Bool {
+  path.settled < path.slices.size
+    and calculator.ask(path.slices[path.settled].request) returned none
+}
+
 // Sends each slice that has no result to the calculator. Results are recorded only once all the
 // calls have ended, so the path doesn't depend on their order.
 fn refine(edit path: Trajectory, limits: Limits) {
+  proved require next_starts_exactly(path)
   claim keeps_settled_part(old path, path)
 
-  waiting = List
-    .filled_by(path.slices.size, index => index)
-    .filter(index => path.slices[index].answer is none)
+  // Another slice settles, unless the calculator gave no result for the first unsettled one.
+  claim path.settled > old path.settled or went_unanswered(path)
+
+  indexes = List.filled_by(path.slices.size, index => index)
+  waiting = indexes.filter(index => path.slices[index].answer is none)
+  prove indexes[path.settled] == path.settled
+  prove path.slices[path.settled].answer is none
+  prove waiting.has(path.settled)
+  spec first = waiting.find(path.settled) else 0
   answers = tasks.map(waiting, max_tasks: limits.jobs, index => {
     answer = calculator.ask(path.slices[index].request, limits.attempts)
 
@@ -32,7 +46,21 @@ fn refine(edit path: Trajectory, limits: Limits) {
     answer
   })
 
+  prove 0 <= first < waiting.size and waiting[first] == path.settled
+  prove every at, answer in answers {
+    answer is not none or calculator.ask(path.slices[waiting[at]].request) returned none
+  }
+
+  prove answers[first] is not none or went_unanswered(path)
   for at, index in waiting {
+    invariant keeps_settled_part(old path, path)
+    invariant path.settled > old path.settled or next_starts_exactly(path)
+    invariant if at > first and answers[first] is not none { path.settled > old path.settled }
+    invariant identical(
+      path.slices[old path.settled].request,
+      old path.slices[path.settled].request,
+    )
+
     answer = answers[at] else continue
     if not path.record(index, answer) { panic("no slice moves during a round") }
   }
@@ -46,6 +74,10 @@ pub fn solve(edit path: Trajectory, limits: Limits) -> Ending {
   claim (result.outcome == :settled) == (path.settled == path.slices.size)
   claim 1 <= result.rounds <= path.slices.size
   claim if limits.max_rounds is some(most) { result.rounds <= most }
+
+  // It only blames the round limit or the calculator if that is what stopped it.
+  claim if result.outcome == :round_limit { limits.max_rounds == result.rounds }
+  claim if result.outcome == :calculator_failed { went_unanswered(path) }
 
   var rounds = 0
   loop {
