@@ -75,6 +75,11 @@ pub fn solve(edit path: Trajectory, limits: Limits) -> Ending {
   claim 1 <= result.rounds <= path.slices.size
   claim if limits.max_rounds is some(most) { result.rounds <= most }
 
+  // Each result that it records is one that the calculator gave.
+  claim before Trajectory.record(_, _, answer) {
+    any calculator.ask(_, _) returned some(given) { identical(given, answer) }
+  }
+
   // It only blames the round limit or the calculator if that is what stopped it.
   claim if result.outcome == :round_limit { limits.max_rounds == result.rounds }
   claim if result.outcome == :calculator_failed { went_unanswered(path) }

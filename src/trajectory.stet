@@ -68,6 +68,7 @@ RoughPassFailed is Shown {
 // Gives each slice its first starting state.
 pub fn rough_pass(plan: Flight) -> Trajectory {
   claim if succeeds { identical(result.plan, plan) and result.settled == 0 }
+  claim if succeeds { result.slices.all(slice => slice.answer is none) }
 
   all_spans = spans.split(plan.duration, plan.slices)
   var slices = List<Slice>(), start = plan.start
@@ -125,6 +126,7 @@ pub fn Trajectory.record(edit self, index: Int, take answer: Answer) -> Bool {
     identical(self, old self)
   }
 
+  claim every other, slice in old @slices { other == index or identical(@slices[other], slice) }
   claim keeps_settled_part(old self, self)
   claim if result and index == old @settled and next_starts_exactly(old self) { @settled > index }
 
@@ -139,6 +141,13 @@ pub fn Trajectory.restart(edit self, starts: [State]) {
   require @settled > 0 and starts.size == @slices.size - @settled
   claim keeps_settled_part(old self, self)
   claim every offset, start in starts { @slices[old @settled + offset].request.start == start }
+  claim every index, slice in old @slices {
+    if @slices[index].request.start == slice.request.start {
+      identical(@slices[index], slice)
+    } else {
+      @slices[index].answer is none
+    }
+  }
 
   for offset, start in starts {
     edit slice = @slices[@settled + offset]
