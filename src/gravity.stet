@@ -33,15 +33,30 @@ fn Gravity.advance(self, motion: Motion, seconds: F64) -> Motion {
   motion + (first + (second + third) * 2.0 + fourth) * (seconds / 6.0)
 }
 
+// The fewest equal steps that cover a span, with none of them longer than `step`.
+fn Gravity.steps_for(self, span: Span) -> Positive {
+  claim (result - 1) * @step < span.to - span.from <= result * @step
+
+  span.seconds().ceil_div(@step)
+}
+
 pub fn to_the_end() -> Bool { true }
 
 // Estimates the state at the end of a span, in equal steps. Returns none if the arithmetic breaks
 // down, as it does at the origin, or once `may_go_on` returns false.
 pub fn Gravity.fly(self, start: State, span: Span, may_go_on: fn() -> Bool = to_the_end) -> State? {
-  steps = span.seconds().ceil_div(@step)
+  // An estimate takes enough steps, and they share the span's time equally.
+  claim if result is not none { Gravity.advance.calls.size * @step >= span.to - span.from }
+  claim before Gravity.advance(_, _, seconds) {
+    seconds == F64(span.seconds()) / F64(@steps_for(span))
+  }
+
+  steps = @steps_for(span)
   seconds = F64(span.seconds()) / F64(steps)
   var motion = Motion { position: start.position, velocity: start.velocity }
   for taken in 0..steps {
+    invariant Gravity.advance.calls.size == taken
+
     if taken % steps_between_checks == 0 and not may_go_on() { return none }
     motion = @advance(motion, seconds)
   }

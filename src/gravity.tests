@@ -7,6 +7,16 @@ fn error_with(step: Positive) -> F64 {
   (end.position - on_circle(6000).position).length()
 }
 
+// Flies around the Earth in spans that each take just one step.
+fn in_single_steps(start: State, step: Positive, count: Positive) -> State? {
+  var state = start
+  for _ in 0..count {
+    state = try Gravity { mu: earth_mu, step }.fly(state, Span { from: 0, to: step })
+  }
+
+  state
+}
+
 test "it follows a circular orbit to within a meter" { expect error_with(20) < 0.001 }
 
 test "half the step gives about a sixteenth of the error" {
@@ -32,4 +42,11 @@ test "it can be stopped partway, however long the span is" {
   })
 
   expect end is none and checks == 3
+}
+
+test "a span that isn't a whole number of steps takes shorter ones, and never longer" {
+  span = Span { from: 100, to: 700 }
+  (step, shortened) = each((61, 60), (66, 60), (299, 200), (599, 300), (601, 600))
+  expect Gravity { mu: earth_mu, step }.fly(on_circle(100), span)
+    == in_single_steps(on_circle(100), shortened, 600 / shortened)
 }
