@@ -125,6 +125,19 @@ test "the other calls are dropped once nothing more can settle"
   expect Clock.monotonic() - began < 1m
 }
 
+test "they're dropped in a later round too, but never for a slice whose start is a guess"
+    with Calculator = FakeCalculator { trouble: :always_fails, trouble_at: 1000 } {
+  sim.set_max_delay(0ms)
+  var path = orbit(6, tolerance: 0.0)
+  began = Clock.monotonic()
+  expect solve(edit path, Limits { jobs: 1 }) == Ending { outcome: :calculator_failed, rounds: 2 }
+
+  // The other five slices took a minute each in the first round, and no time in the second.
+  expect Clock.monotonic() - began == 5m
+  expect path.slices.map(slice => slice.answer is not none)
+    == [true, false, false, false, false, false]
+}
+
 test "a canceled run keeps the results that it has" {
   var path = orbit(8)
   ending = tasks.limit_waits(90s, () => solve(edit path, Limits { jobs: 2 }))
