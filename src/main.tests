@@ -1,5 +1,6 @@
 // These tests run the real main on a simulated machine, with a simulated calculator program.
 import tasks
+import unix { SignalKind }
 import server/scenarios { CommandResult, run_command, start_command }
 import ./joins { Mismatch }
 import ./report { Report }
@@ -67,6 +68,23 @@ test "the jobs run side by side" with scenarios {
   })
 }
 
+test "by default, there's a job for each processor" with scenarios {
+  with_flight(coasting_json, () => {
+    (processors, time) = each((1, 4m), (2, 2m), (4, 1m))
+    began = Clock.monotonic()
+    _ = run_command("STET_CORES={processors} flight.json -c engine --max-rounds 1")
+    expect time <= Clock.monotonic() - began < time + 10s
+  })
+}
+
+test "by default, a slice is tried three times" with scenarios {
+  with_flight(coasting_json, () => {
+    expect run_command("flight.json -c engine -- --crash-at 0").stderr
+      == "the calculator failed on seconds 0 to 3: it exited with code 9: crashed\n".repeat(3)
+        + "round 1: 0 of 4 slices are settled\n"
+  })
+}
+
 test "when the calculator fails, the settled part is still reported" with scenarios {
   with_flight(coasting_json, () => {
     run = run_command("flight.json -c engine -- --crash-at 6")
@@ -92,12 +110,13 @@ test "a calculator that takes too long is stopped, and tried again" with scenari
   })
 }
 
-test "after Ctrl-C, the settled part is still reported" with scenarios {
+test "after each signal, the settled part is still reported" with scenarios {
   with_flight(coasting_json, () => {
+    (signal, code) = each((SignalKind.int, 130), (SignalKind.term, 143), (SignalKind.hup, 129))
     process = start_command("flight.json -c engine -j 4")
     _ = tasks.sleep(90s)
-    process.signal(:int)
-    expect process.wait_for_exit(5s) == 130
+    process.signal(signal)
+    expect process.wait_for_exit(5s) == code
 
     printed = json.decode<Report>(process.stdout()) catch _ { panic("the report can't be read") }
     expect printed.outcome == :interrupted and printed.settled_until == 3

@@ -1,0 +1,39 @@
+import sim
+import tasks
+import ./samples { on_line }
+import ./spans { Span }
+
+// Fails at once, and notes when it was asked.
+shared type BrokenCalculator { asked_at: List<MonotonicTime> = [] }
+
+BrokenCalculator is Calculator {
+  fn calculate(edit self, _request: Request) -> Calculator.calculate {
+    @asked_at.push(Clock.monotonic())
+    :failed("no license")
+  }
+}
+
+with Calculator = BrokenCalculator {}
+
+fn request() -> Request {
+  Request { span: Span { from: 0, to: 3 }, start: on_line(1.0) }
+}
+
+test "the pause between attempts starts at up to half a second, and doubles up to 10 seconds" {
+  sim.set_max_delay(0ms)
+  longest_pauses = [500ms, 1s, 2s, 4s, 8s, 10s, 10s, 10s]
+  expect ask(request(), longest_pauses.size + 1) is none
+
+  // Each is shortened by up to half, so that slices that failed together don't retry together.
+  times = Calculator.asked_at
+  for index, longest in longest_pauses {
+    expect longest / 2 <= times[index + 1] - times[index] <= longest
+  }
+
+  expect Clock.monotonic() == times[longest_pauses.size]
+}
+
+test "a cancel during a pause ends the attempts" {
+  expect tasks.limit_waits(100ms, () => ask(request(), 9)) is none
+  expect Calculator.asked_at.size == 1
+}
