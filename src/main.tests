@@ -8,14 +8,16 @@ import ./samples { coasting_json, on_line }
 import ./trajectory { Answer, Request }
 
 // Takes a minute over each slice, and knows of an engine that adds 1 to the speed as the slice
-// ends. With `--crash-at SECOND`, it fails on the slice that starts then.
+// ends. With `--crash-at SECOND`, it fails on the slice that starts then, and with `--slow` it
+// takes most of a day.
 fn engine() -> u8 {
   request = json.decode<Request>(io.read_stdin()) catch e { return io.report(2, "{e}") }
+  Log.line("chatter that the analyst isn't shown")
   if Env.args() is [_, second] and second.to_int() == request.span.from {
     return io.report(9, "crashed")
   }
 
-  _ = tasks.sleep(1m)
+  _ = tasks.sleep(if Env.args().size == 1 { 23h } else { 1m })
   speed = request.start.velocity.x
   end = on_line(request.start.position.x + speed * F64(request.span.seconds()), speed + 1.0)
   Console.print(json.encode(Answer { request, end }))
@@ -110,6 +112,14 @@ test "a calculator that takes too long is stopped, and tried again" with scenari
   })
 }
 
+test "by default, a calculator may take as long as it needs" with scenarios {
+  with_flight(coasting_json, () => {
+    began = Clock.monotonic()
+    run = run_command("flight.json -c engine -j 4 --max-rounds 1 -- --slow")
+    expect report_in(run).settled_until == 3 and Clock.monotonic() - began >= 23h
+  })
+}
+
 test "after each signal, the settled part is still reported" with scenarios {
   with_flight(coasting_json, () => {
     (signal, code) = each((SignalKind.int, 130), (SignalKind.term, 143), (SignalKind.hup, 129))
@@ -151,6 +161,15 @@ test "a flight that's missing or wrong is refused" with scenarios {
     expect run_command("flight.json -c engine") == CommandResult {
       exit_code: 2,
       stderr: "trajectory: can't read the flight: there are more slices than seconds\n",
+    }
+  })
+}
+
+test "a flight whose rough pass breaks down is refused" with scenarios {
+  with_flight(coasting_json.replace(`"x": 1`, `"x": -12`), () => {
+    expect run_command("flight.json -c engine") == CommandResult {
+      exit_code: 2,
+      stderr: "trajectory: the rough pass breaks down between seconds 3 and 6\n",
     }
   })
 }

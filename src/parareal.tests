@@ -86,6 +86,14 @@ test "a settled slice isn't sent again" {
     == [0, 2000, 4000, 2000, 4000, 4000]
 }
 
+test "a slice that has a result isn't sent again, even if it isn't settled" {
+  var path = orbit(4)
+  request = path.slices[2].request
+  expect path.record(2, Answer { request, end: accurate_end(request) })
+  _ = solve(edit path, Limits { jobs: 1, max_rounds: 1 })
+  expect Calculator.calculate.calls.map(call => call.args.request.span.from) == [0, 1500, 4500]
+}
+
 test "a failure on a guessed start doesn't end the run"
     with Calculator = FakeCalculator { trouble: :fails_once, trouble_at: 3000 } {
   var path = orbit(6, tolerance: 0.0)

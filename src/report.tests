@@ -1,3 +1,4 @@
+import ./flight { Flight }
 import ./samples { coasting, on_line }
 import ./trajectory { Answer, rough_pass }
 
@@ -25,6 +26,13 @@ test "what isn't known is written as null" {
   expect json.encode(report.path[1])
     == `{"span":{"from":3,"to":6},"settled":false,`
       + `"start":{"position":{"x":7,"y":0,"z":0},"velocity":{"x":2,"y":0,"z":0}},"waypoints":[],"end":null}`
+}
+
+test "a mismatch that's too large for a float is written as Infinity" {
+  var path = rough_pass(Flight { ..coasting(), start: on_line(-1e308) })
+  expect path.record(0, Answer { request: path.slices[0].request, end: on_line(1e308) })
+  expect json.encode(of(path, Ending { outcome: :round_limit, rounds: 1 }).joins[0])
+    == `{"at":3,"mismatch":{"position":"Infinity","velocity":0}}`
 }
 
 test "a leg has the waypoints of its result" {

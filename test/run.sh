@@ -42,6 +42,19 @@ expect_text out '"outcome": "calculator_failed"'
 expect_exit 1 --calculator ./missing --attempts 1
 expect_text err 'no such file or folder'
 
+# An answer isn't used if its calculator is then killed.
+expect_exit 1 --jobs 1 --attempts 1 --calculator sh -- -c './at_rest; kill -KILL $$'
+expect_text err 'it was killed by signal 9'
+expect_text out '"settled_until": 0,'
+
+# Nor is it if the calculator leaves a process running, and that process doesn't outlive the run.
+expect_exit 1 --jobs 1 --attempts 1 --calculator sh -- -c '
+  sleep 60 > /dev/null 2>&1 &
+  echo $! > leftover_id
+  exec ./at_rest'
+expect_text out '"settled_until": 0,'
+if kill -0 "$(cat leftover_id)" 2> /dev/null; then echo "a leftover outlived the run"; exit 1; fi
+
 # No calculator answers until all four have started.
 mkdir started
 expect_exit 0 --jobs 4 --attempts 1 --timeout 30s --calculator sh -- -c '
@@ -65,6 +78,20 @@ wait $! || code=$?
 expect_text out '"outcome": "interrupted"'
 expect_text out '"settled_until": 3,'
 if kill -0 "$(cat helper_id)" 2> /dev/null; then echo "a helper outlived the run"; exit 1; fi
+
+# A calculator that ignores SIGTERM can't hold the report back.
+rm run_id
+"$PROGRAM" flight.json --jobs 1 --calculator sh -- -c '
+  mkdir answered_again 2> /dev/null && exec ./at_rest
+  trap "" TERM
+  until [ -s run_id ]; do sleep 0.05; done
+  kill -TERM "$(cat run_id)"
+  sleep 90' > out 2> err &
+echo $! > run_id
+code=0
+wait $! || code=$?
+[ "$code" = 143 ] || { echo "exit code $code after an ignored SIGTERM"; exit 1; }
+expect_text out '"settled_until": 3,'
 
 # A report that can't be written isn't a success.
 code=0
