@@ -42,6 +42,9 @@ pub fn correct(edit path: Trajectory) -> Bool {
   claim keeps_settled_part(old path, path)
   claim if result { next_starts_exactly(path) } else { identical(path, old path) }
 
+  // Every rough flight in it can be stopped.
+  claim never uses gravity.to_the_end
+
   starts = better_starts(path)
   if tasks.is_canceled() { return false }
   path.restart(starts)
