@@ -72,6 +72,7 @@ pub fn solve(edit path: Trajectory, limits: Limits) -> Ending {
   proved require next_starts_exactly(path)
   claim keeps_settled_part(old path, path)
   claim (result.outcome == :settled) == (path.settled == path.slices.size)
+  claim result.rounds == refine.calls.size
   claim 1 <= result.rounds <= path.slices.size
   claim if limits.max_rounds is some(most) { result.rounds <= most }
 
@@ -87,6 +88,7 @@ pub fn solve(edit path: Trajectory, limits: Limits) -> Ending {
   var rounds = 0
   loop {
     invariant rounds <= path.settled and next_starts_exactly(path)
+    invariant rounds == refine.calls.size
 
     settled_before = path.settled
     refine(edit path, limits)
