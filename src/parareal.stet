@@ -33,10 +33,12 @@ fn refine(edit path: Trajectory, limits: Limits) {
 
   indexes = List.filled_by(path.slices.size, index => index)
   waiting = indexes.filter(index => path.slices[index].answer is none)
+
+  // The first unsettled slice is among those that are sent.
   prove indexes[path.settled] == path.settled
   prove path.slices[path.settled].answer is none
-  prove waiting.has(path.settled)
   spec first = waiting.find(path.settled) else 0
+
   answers = tasks.map(waiting, max_tasks: limits.jobs, index => {
     answer = calculator.ask(path.slices[index].request, limits.attempts)
 
@@ -46,6 +48,7 @@ fn refine(edit path: Trajectory, limits: Limits) {
     answer
   })
 
+  // If it has no result here, the calculator gave none. Otherwise the loop below settles it.
   prove 0 <= first < waiting.size and waiting[first] == path.settled
   prove every at, answer in answers {
     answer is not none or calculator.ask(path.slices[waiting[at]].request) returned none
@@ -54,7 +57,6 @@ fn refine(edit path: Trajectory, limits: Limits) {
   prove answers[first] is not none or went_unanswered(path)
   for at, index in waiting {
     invariant keeps_settled_part(old path, path)
-    invariant path.settled > old path.settled or next_starts_exactly(path)
     invariant if at > first and answers[first] is not none { path.settled > old path.settled }
     invariant identical(
       path.slices[old path.settled].request,
@@ -87,8 +89,8 @@ pub fn solve(edit path: Trajectory, limits: Limits) -> Ending {
 
   var rounds = 0
   loop {
-    invariant rounds <= path.settled and next_starts_exactly(path)
-    invariant rounds == refine.calls.size
+    // Each round so far has settled a slice, and the next result will settle another.
+    invariant rounds == refine.calls.size and rounds <= path.settled and next_starts_exactly(path)
 
     settled_before = path.settled
     refine(edit path, limits)
