@@ -30,9 +30,13 @@
 - A mismatch that's exactly on the tolerance is within it. One too large for a float is printed as
   `"Infinity"`.
 - The report is the same for any number of jobs, if the calculator always gives the same answers.
+- Once the first unsettled slice has used up its attempts, the other calls are dropped. Which of the
+  later slices have results then depends on the number of jobs, but the settled part doesn't.
 - A slice whose start didn't change keeps its result, and isn't sent again.
 - The pause between attempts starts at up to half a second, and doubles up to 10 seconds.
 - A calculator that leaves a process running when it exits has failed, and that process is killed.
 - Of a calculator's standard error, only the last line is shown, and only if it fails.
+- After a signal, a run has a minute to stop its calculators. A second Ctrl-C ends it at once, with
+  no report.
 - A signal during a correction drops that correction, so the report has the last round's results.
 - A signal during the first rough pass ends the run with no report, since nothing has settled yet.

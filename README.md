@@ -65,20 +65,46 @@ line or flight, and 3 if the report couldn't be written. SIGINT, SIGTERM or SIGH
 calculators and prints the report, and the program then ends by that signal.
 
 ## What's proved, and what's only tested
-Proved, for every flight and whatever the calculator answers:
+Proved, for every flight that's accepted and whatever the calculator answers:
 - The slices cover every whole second of the flight exactly once.
 - A slice is reported as settled exactly when all the earlier ones are, it has a result, and its
-  join's mismatch is within tolerance. `settled_until` is where those slices end. Measuring the
-  distance between two states is only tested.
-- A result is kept and reported only with the span and the starting state that it names. That the
-  calculator really computed from them is taken on trust.
+  join's mismatch is within tolerance. `settled_until` is where those slices end.
+- Each result is one that the calculator gave, and is kept and reported only with the span and the
+  starting state that it names. A slice keeps its result until its start moves.
 - The path begins at the flight's starting state, and a settled slice never changes.
-- After each correction, recording a result for the first unsettled slice settles it. A run takes no
-  more rounds than it has slices, or than `--max-rounds`.
-- The outcome is `settled` exactly when every slice is.
+- A round settles at least one more slice, unless no attempt at the first unsettled slice gives a
+  result. Only then can the outcome be `calculator_failed`, and only at `--max-rounds` can it be
+  `round_limit`. A run takes no more rounds than it has slices, or than `--max-rounds`.
+- However the rounds end, the report is printed, unless writing it fails. It shows every slice as
+  the run left it, with its result and whether it's settled.
+- The outcome is `settled` exactly when every slice is, which is exactly when `settled_until` is the
+  flight's duration.
+- A run that no signal ends exits with 0 exactly when the whole flight is settled and printed.
+- A rough estimate divides its span into equal steps, and takes enough that none is longer than the
+  flight's `step`, apart from the rounding of that one division.
 
-Checked at run time: each state is finite, and waypoints are in order inside their slice.
+Where those proofs stop:
+- They begin at the flight and the answers as they were read, and end at the report that's given to
+  the JSON writer. Reading and writing JSON, and running the calculator's process, are only tested.
+- Measuring the distance between two states is only tested. The proofs use the same measure as the
+  code does.
+- That the calculator really computed from the request that it repeats is taken on trust.
+- They don't say that a run gets to its end. A calculator with no `--timeout` can take forever. No
+  report is printed after SIGKILL, a second Ctrl-C, running out of memory, or a stop that takes
+  more than a minute after a signal.
 
-Only tested: the rough steps, the correction's arithmetic and how fast it converges, that a working
-calculator's answers all get recorded, the limit on jobs, attempts, timeouts, signals, exit codes and
-the JSON. The tests compare whole runs with a serial calculation, and simulate lost and late answers.
+Checked at run time: each state is finite, waypoints are in order inside their slice, a settled
+slice has a result, and each answer still fits its slice when it's recorded.
+
+Only tested:
+- That a valid flight is accepted, and a bad one is refused.
+- The arithmetic of a rough step and of the correction, and how fast it converges.
+- That the answers for later slices all get recorded, and that their calls are dropped once the
+  first unsettled slice has failed.
+- `--jobs`, `--attempts`, `--timeout`, their defaults and the pauses between attempts.
+- That each signal gives `interrupted`, even in the middle of a correction, and that no
+  calculator's process outlives the run.
+- Which exit code other than 0 is used.
+
+The tests compare whole runs with a serial calculation, simulate lost and late answers, and run the
+built program with real calculators and signals.
