@@ -64,6 +64,10 @@ spec fn has_printed_the_run() -> Bool {
   }
 }
 
+spec fn is_catching_signals() -> Bool {
+  Signals.catch called and Signals.release never called
+}
+
 fn main() -> u8 {
   // There's one run, of the flight that was read, and with the round limit that was asked for.
   claim parareal.solve.calls.size <= 1
@@ -76,6 +80,10 @@ fn main() -> u8 {
 
   // Once a flight is accepted, its report is printed however the run ends, unless the write fails.
   claim trajectory.rough_pass never returned _ or has_printed_the_run() or io.write_stdout failed _
+
+  // Signals are caught from the first round until the last byte of the report is written.
+  claim before parareal.solve(_, _) { is_catching_signals() }
+  claim before io.write_stdout(_) { is_catching_signals() }
 
   // The exit code of a run is 0 exactly when the whole flight is settled and printed.
   claim every parareal.solve(solved, _) returned _ {
