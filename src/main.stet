@@ -10,6 +10,7 @@ import io
 import json
 import sockets
 import system
+import tasks
 import ./calculator { Calculator }
 import ./flight
 import ./parareal { Limits, Outcome }
@@ -21,7 +22,7 @@ import ./trajectory
 const exit_bad_input: u8 = 2
 const exit_output_lost: u8 = 3
 
-// How long a run has to stop its calculators after a signal.
+// How long a run has to stop its calculators and print its report after a signal.
 const grace_period = 1m
 
 type Timeout = Duration where it > 0s, "has to be more than 0s"
@@ -64,9 +65,7 @@ spec fn has_printed_the_run() -> Bool {
   }
 }
 
-spec fn is_catching_signals() -> Bool {
-  Signals.catch called and Signals.release never called
-}
+spec fn is_catching_signals() -> Bool { Signals.catch called and Signals.release never called }
 
 fn main() -> u8 {
   // There's one run, of the flight that was read, and with the round limit that was asked for.
@@ -109,14 +108,16 @@ fn main() -> u8 {
   outside = Program { command, timeout: options.timeout else forever }
 
   // A signal stops the calculators, and what has settled so far is still printed.
-  (ending, received) = with Calculator = outside {
-    sockets.until_signal([:int, :term, :hup], grace_period, () => parareal.solve(edit path, limits))
-  }
+  (code, received) = sockets.until_signal([:int, :term, :hup], grace_period, () => {
+    ending = with Calculator = outside { parareal.solve(edit path, limits) }
+    tasks.uncanceled(forever, () => io.write_stdout(as_json(report.of(path, ending)))) catch e {
+      return report_error(exit_output_lost, "the output is incomplete: {e}")
+    }
 
-  io.write_stdout(as_json(report.of(path, ending))) catch e {
-    return report_error(exit_output_lost, "the output is incomplete: {e}")
-  }
+    exit_code(ending.outcome)
+  })
 
-  if received is some(signal) { Signals.exit_with_signal(signal) }
-  exit_code(ending.outcome)
+  // Ending by the signal would hide that the report was lost.
+  if received is some(signal) and code != exit_output_lost { Signals.exit_with_signal(signal) }
+  code
 }
