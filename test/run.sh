@@ -55,6 +55,19 @@ expect_exit 1 --jobs 1 --attempts 1 --calculator sh -- -c '
 expect_text out '"settled_until": 0,'
 if kill -0 "$(cat leftover_id)" 2> /dev/null; then echo "a leftover outlived the run"; exit 1; fi
 
+# But a helper that ends by itself just after the calculator isn't a leftover. Python starts one for
+# a pool of processes.
+cat > pooled.py <<'END'
+import json, multiprocessing, sys
+
+if __name__ == "__main__":
+    request = json.load(sys.stdin)
+    with multiprocessing.get_context("spawn").Pool(1) as pool:
+        end = pool.apply(dict, [request["start"]])
+    json.dump({"request": request, "end": end}, sys.stdout)
+END
+expect_exit 0 --attempts 1 --calculator python3 pooled.py
+
 # No calculator answers until all four have started.
 mkdir started
 expect_exit 0 --jobs 4 --attempts 1 --timeout 30s --calculator sh -- -c '
