@@ -68,6 +68,17 @@ if __name__ == "__main__":
 END
 expect_exit 0 --attempts 1 --calculator python3 pooled.py
 
+# That holds whichever streams the helper has open, and it gets to finish its work.
+for streams in '' '> /dev/null' '2> /dev/null' '> /dev/null 2>&1'; do
+  for seconds in 0.01 1; do
+    rm -f finished
+    expect_exit 0 --jobs 4 --attempts 1 --calculator sh -- -c "
+      (sleep $seconds; echo yes >> finished) $streams &
+      exec ./at_rest"
+    [ "$(grep -c yes finished)" = 4 ] || { echo "a helper was cut short: $streams"; exit 1; }
+  done
+done
+
 # No calculator answers until all four have started.
 mkdir started
 expect_exit 0 --jobs 4 --attempts 1 --timeout 30s --calculator sh -- -c '
