@@ -34,9 +34,10 @@
   later slices have results then depends on the number of jobs, but the settled part doesn't.
 - A slice whose start didn't change keeps its result, and isn't sent again.
 - The pause between attempts starts at up to half a second, and doubles up to 10 seconds.
-- A calculator that leaves a process running when it exits has failed, and that process is killed.
+- The processes that a calculator starts get 5 seconds to end after it exits, which count toward
+  `--timeout`. If one is still running then, it's killed, and the attempt has failed.
 - Of a calculator's standard error, only the last line is shown, and only if it fails.
-- After a signal, a run has a minute to stop its calculators. A second Ctrl-C ends it at once, with
-  no report.
+- After a signal, a run has a minute to stop its calculators and print its report. A second Ctrl-C
+  ends it at once, with no report.
 - A signal during a correction drops that correction, so the report has the last round's results.
 - A signal during the first rough pass ends the run with no report, since nothing has settled yet.

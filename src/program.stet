@@ -5,19 +5,24 @@ import json
 import ./calculator { Calculator }
 import ./trajectory { Answer, Request }
 
+// How long a calculator's own processes, such as a pool or a `tee`, get to end after it exits.
+const helpers_grace = 5s
+
 pub data Program { command: Command, timeout: Duration = forever }
 
 pub Program is Calculator {
   fn calculate(self, request: Request) -> Calculator.calculate {
     // In a tree, stopping a wrapper script also stops whatever it started.
-    options = exec.Start { input_permit: exec.any_input(), group: :tree(0s) }
+    options = exec.Start { input_permit: exec.any_input(), group: :tree(helpers_grace) }
     run = exec.run(
       @command,
       options,
       timeout: @timeout,
       input: "{json.encode(request)}\n".bytes,
     ) catch e {
-      return :failed("{e}")
+      return :failed(
+        if e.reason is :output_incomplete { "it left a process running" } else { "{e}" }
+      )
     }
 
     output = run.output_if_ok() else return :failed(describe_failure(run))

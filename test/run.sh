@@ -52,6 +52,7 @@ expect_exit 1 --jobs 1 --attempts 1 --calculator sh -- -c '
   sleep 60 > /dev/null 2>&1 &
   echo $! > leftover_id
   exec ./at_rest'
+expect_text err 'it left a process running'
 expect_text out '"settled_until": 0,'
 if kill -0 "$(cat leftover_id)" 2> /dev/null; then echo "a leftover outlived the run"; exit 1; fi
 
