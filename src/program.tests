@@ -34,6 +34,14 @@ test "the answer of a program that fails isn't used" {
   expect reply_from(Script { code: 7, steps }) == :failed("it exited with code 7: no license")
 }
 
+test "only the end of a program's errors is kept, however much it writes there" {
+  progress_bar = "\rworking".repeat(each(1_000, 100_000))
+  steps: List<exec.ScriptStep> = [:read_to_end, :stderr(progress_bar), :stderr(": no license\n")]
+  expect reply_from(Script { code: 7, steps }) == :failed(
+    "it exited with code 7: " + (progress_bar + ": no license\n").last_bytes(4096).trim()
+  )
+}
+
 test "an answer that's damaged or not finite isn't used" {
   output = each(
     "",
