@@ -36,7 +36,8 @@
 - The pause between attempts starts at up to half a second, and doubles up to 10 seconds.
 - The processes that a calculator starts get 5 seconds to end after it exits, which count toward
   `--timeout`. If one is still running then, it's killed, and the attempt has failed.
-- Of a calculator's standard error, only the last line is shown, and only if it fails.
+- Of a calculator's standard error, only the last 4 KB are kept. The last line of that is shown if
+  it exits with an error or crashes, but not if it times out or its answer is refused.
 - After a signal, a run has a minute to stop its calculators and print its report. A second Ctrl-C
   ends it at once, with no report.
 - A signal during a correction drops that correction, so the report has the last round's results.

@@ -8,24 +8,32 @@ import ./trajectory { Answer, Request }
 // How long a calculator's own processes, such as a pool or a `tee`, get to end after it exits.
 const helpers_grace = 5s
 
+// A calculator may log for hours, so only this much is kept, from the end of its errors.
+const kept_error_bytes = 4096
+
 pub data Program { command: Command, timeout: Duration = forever }
 
 pub Program is Calculator {
   fn calculate(self, request: Request) -> Calculator.calculate {
     // In a tree, stopping a wrapper script also stops whatever it started.
     options = exec.Start { input_permit: exec.any_input(), group: :tree(helpers_grace) }
-    run = exec.run(
+    var output = List<u8>()
+    run = exec.run_streaming(
       @command,
       options,
       timeout: @timeout,
       input: "{json.encode(request)}\n".bytes,
+      stop: exec.StopOptions { error_bytes: kept_error_bytes },
+      chunk => output.extend(chunk),
     ) catch e {
-      return :failed(
-        if e.reason is :output_incomplete { "it left a process running" } else { "{e}" }
-      )
+      return :failed(match e.reason {
+        :exited(_) | :killed(_) => describe_failure(e.result)
+        :output_incomplete => "it left a process running"
+        else => "{e}"
+      })
     }
 
-    output = run.output_if_ok() else return :failed(describe_failure(run))
+    if run.output_if_ok() is none { return :failed(describe_failure(run)) }
 
     // A calculator may add fields of its own, such as its step count.
     answer = json.decode_strict<Answer>(output, ignores_unknown_names: true) catch e {

@@ -56,7 +56,11 @@ expect_text err 'it left a process running'
 expect_text out '"settled_until": 0,'
 if kill -0 "$(cat leftover_id)" 2> /dev/null; then echo "a leftover outlived the run"; exit 1; fi
 
-# But a helper that ends by itself just after the calculator isn't a leftover. Python starts one for
+# A leftover doesn't hide the calculator's own reason for failing.
+expect_exit 1 --jobs 1 --attempts 1 --calculator sh -- -c 'sleep 60 & echo no license >&2; exit 4'
+expect_text err 'it exited with code 4: no license'
+
+# A helper that ends by itself just after the calculator isn't a leftover. Python starts one for
 # a pool of processes.
 cat > pooled.py <<'END'
 import json, multiprocessing, sys
