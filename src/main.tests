@@ -173,3 +173,9 @@ test "a flight whose rough pass breaks down is refused" with scenarios {
     }
   })
 }
+
+test "a flight in empty space may start at the origin, or cross it" with scenarios {
+  with_flight(coasting_json.replace(`"x": 1`, each(`"x": 0`, `"x": -12`)), () => {
+    expect run_command("flight.json -c engine").exit_code == 0
+  })
+}
