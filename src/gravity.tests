@@ -28,6 +28,14 @@ test "it flies for just the span's time, whatever the step" {
   expect empty_space.fly(on_line(1.0, 2.0), Span { from: 100, to: 112 }) == on_line(25.0, 2.0)
 }
 
+test "in empty space it flies in a straight line, wherever it starts and in any unit of length" {
+  unit = (2.0).powi(each(-600, 0, 600))
+  x = F64(each(-12..=12)) * unit
+  speed = F64(each(-2..=2)) * unit
+  expect Gravity { mu: 0.0, step: 3 }.fly(on_line(x, speed), Span { from: 0, to: 6 })
+    == on_line(x + 6.0 * speed, speed)
+}
+
 test "it gives no state where its arithmetic breaks down" {
   start = each(on_line(0.0), on_line(1e308, 1e308))
   expect Gravity { mu: earth_mu, step: 10 }.fly(start, Span { from: 0, to: 10 }) is none
