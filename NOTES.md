@@ -25,8 +25,9 @@
 - A flight has at least one second for each slice. There's no upper limit on either, so a huge
   number of slices can use up the memory, at about 1 KB each.
 - A flight file with an unknown field is refused. An answer with one is accepted.
-- A flight whose first rough pass overflows, or lands exactly on the origin, is refused. If that
-  happens in a later correction, the next slice just starts at the best end that's known.
+- A flight whose first rough pass overflows, or lands exactly on the point mass, is refused. If that
+  happens in a later correction, the next slice just starts at the best end that's known. With a
+  `mu` of 0 there's no mass, and the origin is like any other place.
 - A mismatch that's exactly on the tolerance is within it. One too large for a float is printed as
   `"Infinity"`.
 - The report is the same for any number of jobs, if the calculator always gives the same answers.

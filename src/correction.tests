@@ -1,4 +1,4 @@
-import ./samples { coasting, on_line }
+import ./samples { coasting, on_line, past_a_faint_mass }
 import ./trajectory { Answer, rough_pass }
 
 fn starts(path: Trajectory) -> List<(F64, F64)> {
@@ -37,7 +37,7 @@ test "a slice with no result passes on the earlier corrections" {
 }
 
 test "where the rough calculator breaks down, the next slice starts at the accurate end" {
-  var path = rough_pass(coasting())
+  var path = rough_pass(past_a_faint_mass())
   expect path.record(0, Answer { request: path.slices[0].request, end: on_line(0.0, 2.0) })
   answer_slices(edit path, [1])
   expect correct(edit path)

@@ -20,8 +20,10 @@ Motion is vector
 
 fn Gravity.rate_of_change(self, motion: Motion) -> Motion {
   distance = motion.position.length()
-  acceleration = motion.position * (-@mu / (distance * distance * distance))
-  Motion { position: motion.velocity, velocity: acceleration }
+
+  // With no mass there's no pull, even at the origin, where the formula would give 0/0.
+  pull = if @mu == 0.0 { 0.0 } else { @mu / (distance * distance * distance) }
+  Motion { position: motion.velocity, velocity: motion.position * -pull }
 }
 
 // Takes one step by the classical Runge-Kutta method.
@@ -43,7 +45,7 @@ fn Gravity.steps_for(self, span: Span) -> Positive {
 pub fn to_the_end() -> Bool { true }
 
 // Estimates the state at the end of a span, in equal steps. Returns none if the arithmetic breaks
-// down, as it does at the origin, or once `may_go_on` returns false.
+// down, as it does at the point mass, or once `may_go_on` returns false.
 pub fn Gravity.fly(self, start: State, span: Span, may_go_on: fn() -> Bool = to_the_end) -> State? {
   // An estimate takes enough steps, and they share the span's time equally.
   claim if result is not none { Gravity.advance.calls.size * @step >= span.to - span.from }

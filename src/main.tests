@@ -4,7 +4,7 @@ import unix { SignalKind }
 import server/scenarios { CommandResult, run_command, start_command }
 import ./joins { Mismatch }
 import ./report { Report }
-import ./samples { coasting_json, on_line }
+import ./samples { coasting_json, faint_mass_json, on_line }
 import ./trajectory { Answer, Request }
 
 // Takes a minute over each slice, and knows of an engine that adds 1 to the speed as the slice
@@ -166,7 +166,7 @@ test "a flight that's missing or wrong is refused" with scenarios {
 }
 
 test "a flight whose rough pass breaks down is refused" with scenarios {
-  with_flight(coasting_json.replace(`"x": 1`, `"x": -12`), () => {
+  with_flight(faint_mass_json.replace(`"x": 1`, `"x": -12`), () => {
     expect run_command("flight.json -c engine") == CommandResult {
       exit_code: 2,
       stderr: "trajectory: the rough pass breaks down between seconds 3 and 6\n",

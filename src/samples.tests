@@ -32,6 +32,13 @@ pub const coasting_json = """
   }
   """
 
+// The same flight with a mass at the origin, which is too faint to matter unless it's hit.
+pub const faint_mass_json = coasting_json.replace(`"mu": 0`, `"mu": 1e-300`)
+
 pub fn coasting() -> Flight {
   flight.parse(coasting_json) catch e { panic("the sample is valid") }
+}
+
+pub fn past_a_faint_mass() -> Flight {
+  flight.parse(faint_mass_json) catch e { panic("the sample is valid") }
 }

@@ -1,4 +1,4 @@
-import ./samples { coasting, on_line }
+import ./samples { coasting, on_line, past_a_faint_mass }
 
 fn Trajectory.starts(self) -> List<F64> { @slices.map(slice => slice.request.start.position.x) }
 
@@ -11,10 +11,11 @@ test "the rough pass starts each slice where the last one ends" {
   expect rough_pass(coasting()).starts() == [1.0, 7.0, 13.0, 19.0]
 }
 
-test "a rough pass that hits the origin says where" {
-  expect rough_pass(Flight { ..coasting(), start: on_line(-12.0, 2.0) }) fails RoughPassFailed {
-    span: Span { from: 3, to: 6 },
-  }
+test "a rough pass that hits the mass says where" {
+  expect rough_pass(Flight {
+    ..past_a_faint_mass(),
+    start: on_line(-12.0, 2.0),
+  }) fails RoughPassFailed { span: Span { from: 3, to: 6 } }
 }
 
 test "a slice waits for all the earlier ones" {
