@@ -8,16 +8,20 @@ import ./samples { coasting_json, faint_mass_json, on_line }
 import ./trajectory { Answer, Request }
 
 // Takes a minute over each slice, and knows of an engine that adds 1 to the speed as the slice
-// ends. With `--crash-at SECOND`, it fails on the slice that starts then, and with `--slow` it
-// takes most of a day.
+// ends. With `--crash-at SECOND`, it fails on the slice that starts then. With `--slow` it takes
+// most of a day, and with `--round` it starts from the nearest whole position.
 fn engine() -> u8 {
-  request = json.decode<Request>(io.read_stdin()) catch e { return io.report(2, "{e}") }
+  var request = json.decode<Request>(io.read_stdin()) catch e { return io.report(2, "{e}") }
+  if Env.args() is [option] and option == "--round" {
+    request.start = on_line(request.start.position.x.round(), request.start.velocity.x)
+  }
+
   Log.line("chatter that the analyst isn't shown")
   if Env.args() is [_, second] and second.to_int() == request.span.from {
     return io.report(9, "crashed")
   }
 
-  _ = tasks.sleep(if Env.args().size == 1 { 23h } else { 1m })
+  _ = tasks.sleep(if Env.args() is [option] and option == "--slow" { 23h } else { 1m })
   speed = request.start.velocity.x
   end = on_line(request.start.position.x + speed * F64(request.span.seconds()), speed + 1.0)
   Console.print(json.encode(Answer { request, end }))
@@ -96,6 +100,17 @@ test "when the calculator fails, the settled part is still reported" with scenar
     expect run.stderr.contains(
       "the calculator failed on seconds 6 to 9: it exited with code 9: crashed\n"
     )
+  })
+}
+
+test "a calculator that rounds its request gets none of its answers used" with scenarios {
+  with_flight(coasting_json.replace(`"x": 1`, `"x": 1.000000000000001`), () => {
+    run = run_command("flight.json -c engine -j 1 --attempts 1 -- --round")
+    expect run.exit_code == 1 and report_in(run).path.all(leg => leg.end is none)
+    expect run.stderr
+      == "the calculator failed on seconds 0 to 3: "
+        + "its answer is for another span or another starting state\n"
+        + "round 1: 0 of 4 slices are settled\n"
   })
 }
 

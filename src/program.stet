@@ -15,6 +15,11 @@ pub data Program { command: Command, timeout: Duration = forever }
 
 pub Program is Calculator {
   fn calculate(self, request: Request) -> Calculator.calculate {
+    // The answer is passed on just as it was read, so the request in it is the program's own.
+    claim if result is :answered(answer) {
+      any json.decode_strict<Answer>(_, _, _) returned given { identical(given, answer) }
+    }
+
     // In a tree, stopping a wrapper script also stops whatever it started.
     options = exec.Start { input_permit: exec.any_input(), group: :tree(helpers_grace) }
     var output = List<u8>()
