@@ -77,6 +77,9 @@ fn main() -> u8 {
       }
   }
 
+  // It begins with no results, so all that it reports came from the calculator.
+  claim before parareal.solve(path, _) { path.slices.all(slice => slice.answer is none) }
+
   // Once a flight is accepted, its report is printed however the run ends, unless the write fails.
   claim trajectory.rough_pass never returned _ or has_printed_the_run() or io.write_stdout failed _
 
