@@ -47,10 +47,10 @@ pub fn to_the_end() -> Bool { true }
 // Estimates the state at the end of a span, in equal steps. Returns none if the arithmetic breaks
 // down, as it does at the point mass, or once `may_go_on` returns false.
 pub fn Gravity.fly(self, start: State, span: Span, may_go_on: fn() -> Bool = to_the_end) -> State? {
-  // An estimate takes enough steps, and they share the span's time equally.
-  claim if result is not none { Gravity.advance.calls.size * @step >= span.to - span.from }
+  // An estimate takes enough steps and no more, and they share the span's time equally.
+  claim if result is not none { Gravity.advance.calls.size == @steps_for(span) }
   claim before Gravity.advance(_, _, seconds) {
-    seconds == F64(span.seconds()) / F64(@steps_for(span))
+    seconds == F64(span.to - span.from) / F64(@steps_for(span))
   }
 
   steps = @steps_for(span)
