@@ -18,6 +18,11 @@ test "a rough pass that hits the mass says where" {
   }) fails RoughPassFailed { span: Span { from: 3, to: 6 } }
 }
 
+test "the rough pass doesn't fly the last slice, so it can't break down there" {
+  expect rough_pass(Flight { ..past_a_faint_mass(), start: on_line(-21.0, 2.0) }).starts()
+    == [-21.0, -15.0, -9.0, -3.0]
+}
+
 test "a slice waits for all the earlier ones" {
   var path = rough_pass(coasting())
   path.end_at(3, 25.0)
