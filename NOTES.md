@@ -10,6 +10,15 @@
   once for each slice, and exchange JSON with it.
 - **What is "simple gravity"?** We take one point mass at the origin. Any other force is known only
   to the calculator, and reaches the starting states through the corrections.
+- **Should an answer's size be limited?** We set no limit, since a long slice may have millions of
+  waypoints. So a calculator that prints without end can use up the memory, at about 1 GB a second,
+  and the report is then lost. A limit would turn that into a failed attempt.
+- **Should an attempt have a time limit by default?** We set none, since we don't know how slow the
+  calculator is. So one that hangs, even on a poor guess for a later slice, holds up the whole run.
+- **Should a flight be refused when its first rough pass breaks down?** We refuse it, since that
+  usually means a mistake in the flight. The run could instead go on from a poor guess.
+- **Is -0 the same starting state as 0?** We take it to be, since some JSON writers drop the sign.
+  So for a calculator that tells them apart, even a tolerance of 0 may not match a serial run.
 
 ## Rules that must always hold
 1. Every whole second of my flight is in exactly one slice.
@@ -25,12 +34,16 @@
 - A flight has at least one second for each slice. There's no upper limit on either, so a huge
   number of slices can use up the memory, at about 1 KB each.
 - A flight file with an unknown field is refused. An answer with one is accepted.
+- A flight's whole numbers can't be written with a point, and an answer's `waypoints` can't be null.
+- Every operand after the flight goes to the calculator, even with no `--` before it.
+- With more jobs than the limit on open files allows, the extra attempts fail, and the run takes
+  more rounds.
 - A flight whose first rough pass overflows, or lands exactly on the point mass, is refused. If that
   happens in a later correction, the next slice just starts at the best end that's known. With a
   `mu` of 0 there's no mass, and the origin is like any other place.
 - A mismatch that's exactly on the tolerance is within it. One too large for a float is printed as
   `"Infinity"`.
-- The report is the same for any number of jobs, if the calculator always gives the same answers.
+- The report is the same for any number of jobs, if every attempt gives the same answer.
 - Once the first unsettled slice has used up its attempts, the other calls are dropped. Which of the
   later slices have results then depends on the number of jobs, but the settled part doesn't.
 - A slice whose start didn't change keeps its result, and isn't sent again.

@@ -13,7 +13,7 @@ alone if you have more processors than it takes rounds.
 
 | Option | Meaning |
 |-|-|
-| `--jobs N` | How many slices run at once. The default is one for each processor. |
+| `--jobs N` | How many slices run at once. The default is one for each processor, up to 256. Beyond 16, it's at most one for each GB of memory. |
 | `--attempts N` | How many times a slice is tried in one round. The default is 3. |
 | `--timeout 10m` | Stops an attempt that takes longer. There's no limit by default. |
 | `--max-rounds N` | Stops after this many rounds, even if some slices aren't settled. |
@@ -32,7 +32,7 @@ any one unit of length will do.
 
 **The tolerance is for each join, and not for the whole path.** Small jumps grow along an orbit: over
 a day, joins within 1 m and 1 mm/s moved the example's end by 200 m. A tolerance of 0 gives just what
-running the slices one after another would.
+running the slices one after another would, if the calculator treats -0 as 0.
 
 ## The calculator
 It's started once for each slice, and reads a request on its standard input:
@@ -76,7 +76,8 @@ Proved, for every flight that's accepted and whatever the calculator answers:
   result. Only then can the outcome be `calculator_failed`, and only at `--max-rounds` can it be
   `round_limit`. A run takes no more rounds than it has slices, or than `--max-rounds`.
 - However the rounds end, the report is printed, unless writing it fails. It shows every slice as
-  the run left it, with its result and whether it's settled.
+  the run left it, with its result and whether it's settled. The signal handling that begins before
+  the first round stays in place until the report is written.
 - The outcome is `settled` exactly when every slice is, which is exactly when `settled_until` is the
   flight's duration.
 - A run that no signal ends exits with 0 exactly when the whole flight is settled and printed.
@@ -89,9 +90,10 @@ Where those proofs stop:
 - Measuring the distance between two states is only tested. The proofs use the same measure as the
   code does.
 - That the calculator really computed from the request that it repeats is taken on trust.
-- They don't say that a run gets to its end. A calculator with no `--timeout` can take forever. No
-  report is printed after SIGKILL, a second Ctrl-C, running out of memory, or a stop that takes
-  more than a minute after a signal.
+- They don't say that a run gets to its end. A calculator with no `--timeout` can take forever. The
+  report is lost or cut short by a signal other than those three, such as SIGKILL or SIGXCPU, by a
+  signal during the first rough pass, by a second Ctrl-C, by running out of memory, or if stopping
+  and printing take more than a minute after a signal.
 
 Checked at run time: each state is finite, waypoints are in order inside their slice, a settled
 slice has a result, and each answer still fits its slice when it's recorded.
@@ -102,8 +104,10 @@ Only tested:
 - That the answers for later slices all get recorded, and that their calls are dropped once the
   first unsettled slice has failed.
 - `--jobs`, `--attempts`, `--timeout`, their defaults and the pauses between attempts.
-- That each signal gives `interrupted`, even in the middle of a correction, and that no
-  calculator's process outlives the run.
+- That each signal gives `interrupted`, even in the middle of a correction, and that nothing else
+  does. That a signal doesn't cut short a report that's being written.
+- That a calculator's own processes get time to end, and that none outlives the run. That only the
+  end of its standard error is kept.
 - Which exit code other than 0 is used.
 
 The tests compare whole runs with a serial calculation, simulate lost and late answers, and run the
