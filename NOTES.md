@@ -1,24 +1,7 @@
 # Notes
 
 ## Open questions about the spec
-- **Which join is a slice's own?** We take the one where it starts: the gap between its starting
-  state and the accurate end of the slice before it. The first slice starts from the flight's own
-  state, so it has no join. The settled part may therefore end at a join that's still open.
-- **Is the flight's last instant a second?** We count second `t` as the time from `t` to `t + 1`, so
-  a flight of 10 seconds has seconds 0 to 9, and its path ends with the state at time 10.
-- **How is the calculator reached?** The spec doesn't say. We run a program that the analyst names,
-  once for each slice, and exchange JSON with it.
-- **What is "simple gravity"?** We take one point mass at the origin. Any other force is known only
-  to the calculator, and reaches the starting states through the corrections.
-- **Should an answer's size be limited?** We set no limit, since a long slice may have millions of
-  waypoints. So a calculator that prints without end can use up the memory, at about 1 GB a second,
-  and the report is then lost. A limit would turn that into a failed attempt.
-- **Should an attempt have a time limit by default?** We set none, since we don't know how slow the
-  calculator is. So one that hangs, even on a poor guess for a later slice, holds up the whole run.
-- **Should a flight be refused when its first rough pass breaks down?** We refuse it, since that
-  usually means a mistake in the flight. The run could instead go on from a poor guess.
-- **Is -0 the same starting state as 0?** We take it to be, since some JSON writers drop the sign.
-  So for a calculator that tells them apart, even a tolerance of 0 may not match a serial run.
+None.
 
 ## Rules that must always hold
 1. Every whole second of my flight is in exactly one slice.
@@ -28,8 +11,21 @@
 4. My path begins at the state that I gave, and a part that has settled never changes.
 5. If the calculator answers, every round settles at least one more slice, so my run ends.
 6. A run that stops early still gives me what has settled, and never passes for a finished one.
+7. A scheduler's warning, or a calculator that prints without end, never costs me what has settled.
+8. An answer within my limit is never refused for its size, and no part of a longer one is used.
+9. A run is only called interrupted if a signal stopped it.
 
 ## Other rules that a user would notice
+- A slice's join is at its start: the gap between its starting state and the accurate end of the
+  slice before it. The first slice has none. So the settled part may end at a join that's still open.
+- Second `t` runs from `t` to `t + 1`. A flight of 10 seconds has seconds 0 to 9, and its path ends
+  with the state at time 10.
+- The calculator is a program that the analyst names, and that exchanges JSON.
+- The rough pass has one point mass. Any other force is known only to the calculator, and reaches
+  the starting states through the corrections.
+- An attempt has no time limit by default. So a calculator that hangs, even on a poor guess for a
+  later slice, holds up the whole run.
+- -0 is the same starting state as 0, since some JSON writers drop the sign.
 - Slices differ in length by at most a second, and the longer ones come first.
 - A flight has at least one second for each slice. There's no upper limit on either, so a huge
   number of slices can use up the memory, at about 1 KB each.
