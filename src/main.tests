@@ -137,7 +137,14 @@ test "by default, a calculator may take as long as it needs" with scenarios {
 
 test "after each signal, the settled part is still reported" with scenarios {
   with_flight(coasting_json, () => {
-    (signal, code) = each((SignalKind.int, 130), (SignalKind.term, 143), (SignalKind.hup, 129))
+    (signal, code) = each(
+      (SignalKind.int, 130),
+      (SignalKind.term, 143),
+      (SignalKind.hup, 129),
+      (SignalKind.xcpu, 152),
+      (SignalKind.usr1, 138),
+      (SignalKind.usr2, 140),
+    )
     process = start_command("flight.json -c engine -j 4")
     _ = tasks.sleep(90s)
     process.signal(signal)
@@ -145,6 +152,15 @@ test "after each signal, the settled part is still reported" with scenarios {
 
     printed = json.decode<Report>(process.stdout()) catch _ { panic("the report can't be read") }
     expect printed.outcome == :interrupted and printed.settled_until == 3
+  })
+}
+
+test "SIGQUIT ends a run at once, with no report" with scenarios {
+  with_flight(coasting_json, () => {
+    process = start_command("flight.json -c engine -j 4")
+    _ = tasks.sleep(90s)
+    process.signal(:quit)
+    expect process.wait_for_exit(100ms) == 131 and process.stdout().is_empty()
   })
 }
 
