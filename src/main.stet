@@ -11,6 +11,7 @@ import json
 import sockets
 import system
 import tasks
+import unix { SignalKind }
 import ./calculator { Calculator }
 import ./flight
 import ./parareal { Limits, Outcome }
@@ -65,7 +66,21 @@ spec fn has_printed_the_run() -> Bool {
   }
 }
 
-spec fn is_catching_signals() -> Bool { Signals.catch called and Signals.release never called }
+spec fn has_asked_for(signal: SignalKind) -> Bool {
+  (any Signals.catch(these, _, _) returned _ { these.has(signal) })
+    or any Signals.open_queue(these) returned _ { these.has(signal) }
+}
+
+// It has asked to catch each signal that should stop a run, and hasn't let go of any.
+spec fn is_catching_signals() -> Bool {
+  has_asked_for(:int)
+    and has_asked_for(:term)
+    and has_asked_for(:hup)
+    and has_asked_for(:xcpu)
+    and has_asked_for(:usr1)
+    and has_asked_for(:usr2)
+    and Signals.release never called
+}
 
 fn main() -> u8 {
   // There's one run, of the flight that was read, and with the round limit that was asked for.

@@ -1,8 +1,10 @@
 #!/usr/bin/env python3
 """Stops the built program in the middle of a correction, which waits for nothing outside it."""
+import concurrent.futures
 import json
 import os
 import pathlib
+import resource
 import signal
 import subprocess
 import time
@@ -26,27 +28,36 @@ flight = {
 pathlib.Path("flight.json").write_text(json.dumps(flight))
 calculator = ["sed", 's/.*/{"request":&,"end":%s}/' % json.dumps(at_rest(2))]
 
-began = time.monotonic()
-run = subprocess.Popen(
-    [os.environ["PROGRAM"], "flight.json", "--calculator", *calculator],
-    stdout=subprocess.PIPE,
-    stderr=subprocess.PIPE,
-    text=True,
-)
-progress = run.stderr.readline()
-rough_pass_time = time.monotonic() - began
-time.sleep(0.1)
-run.send_signal(signal.SIGTERM)
-signaled = time.monotonic()
-printed, _ = run.communicate()
-stopping_time = time.monotonic() - signaled
 
-assert progress == "round 1: 1 of 3 slices are settled\n", progress
-assert run.returncode == -signal.SIGTERM, run.returncode
-report = json.loads(printed)
-assert (report["outcome"], report["rounds"]) == ("interrupted", 1), report
-assert report["settled_until"] == SLICE_SECONDS
-assert [leg["end"] for leg in report["path"]] == [at_rest(2)] * 3
+def stop_by(kind):
+    began = time.monotonic()
+    run = subprocess.Popen(
+        [os.environ["PROGRAM"], "flight.json", "--calculator", *calculator],
+        stdout=subprocess.PIPE,
+        stderr=subprocess.PIPE,
+        text=True,
+    )
+    progress = run.stderr.readline()
+    rough_pass_time = time.monotonic() - began
+    time.sleep(0.1)
+    run.send_signal(kind)
+    signaled = time.monotonic()
+    printed, _ = run.communicate()
+    stopping_time = time.monotonic() - signaled
 
-# It didn't fly on to the end of the slice, which could outlast the grace period.
-assert stopping_time < rough_pass_time / 4, (stopping_time, rough_pass_time)
+    assert progress == "round 1: 1 of 3 slices are settled\n", progress
+    assert run.returncode == -kind, (kind, run.returncode)
+    assert printed, f"{kind.name} lost the report"
+    report = json.loads(printed)
+    assert (report["outcome"], report["rounds"]) == ("interrupted", 1), report
+    assert report["settled_until"] == SLICE_SECONDS
+    assert [leg["end"] for leg in report["path"]] == [at_rest(2)] * 3
+
+    # It didn't fly on to the end of the slice, which could outlast the grace period.
+    assert stopping_time < rough_pass_time / 4, (kind, stopping_time, rough_pass_time)
+
+
+# Ending by SIGXCPU would leave a core file.
+resource.setrlimit(resource.RLIMIT_CORE, (0, 0))
+with concurrent.futures.ThreadPoolExecutor() as pool:
+    list(pool.map(stop_by, [signal.SIGTERM, signal.SIGXCPU, signal.SIGUSR1, signal.SIGUSR2]))

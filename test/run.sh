@@ -93,20 +93,25 @@ expect_exit 0 --jobs 4 --attempts 1 --timeout 30s --calculator sh -- -c '
 
 # The first slice is answered. The second's calculator starts a helper, and then stops the run.
 # The run is a background job so that its process id can be known.
-"$PROGRAM" flight.json --jobs 1 --calculator sh -- -c '
-  mkdir answered 2> /dev/null && exec ./at_rest
-  sleep 60 &
-  echo $! > helper_id
-  until [ -s run_id ]; do sleep 0.05; done
-  kill -TERM "$(cat run_id)"
-  wait' > out 2> err &
-echo $! > run_id
-code=0
-wait $! || code=$?
-[ "$code" = 143 ] || { echo "exit code $code after SIGTERM"; exit 1; }
-expect_text out '"outcome": "interrupted"'
-expect_text out '"settled_until": 3,'
-if kill -0 "$(cat helper_id)" 2> /dev/null; then echo "a helper outlived the run"; exit 1; fi
+ulimit -c 0  # Ending by SIGXCPU would leave a core file.
+for ending in TERM=143 XCPU=152 USR1=138 USR2=140; do
+  signal=${ending%=*}
+  rm -rf answered run_id
+  "$PROGRAM" flight.json --jobs 1 --calculator sh -- -c '
+    mkdir answered 2> /dev/null && exec ./at_rest
+    sleep 60 &
+    echo $! > helper_id
+    until [ -s run_id ]; do sleep 0.05; done
+    kill -s "$0" "$(cat run_id)"
+    wait' $signal > out 2> err &
+  echo $! > run_id
+  code=0
+  wait $! || code=$?
+  [ "$code" = "${ending#*=}" ] || { echo "exit code $code after SIG$signal"; exit 1; }
+  expect_text out '"outcome": "interrupted"'
+  expect_text out '"settled_until": 3,'
+  if kill -0 "$(cat helper_id)" 2> /dev/null; then echo "a helper outlived the run"; exit 1; fi
+done
 
 # A calculator that ignores SIGTERM can't hold the report back.
 rm run_id

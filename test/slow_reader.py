@@ -3,11 +3,16 @@
 import json
 import os
 import pathlib
+import resource
 import signal
 import subprocess
 import time
 
-SIGNALS = [signal.SIGINT, signal.SIGTERM, signal.SIGHUP]
+WARNINGS = [signal.SIGXCPU, signal.SIGUSR1, signal.SIGUSR2]
+SIGNALS = [signal.SIGINT, signal.SIGTERM, signal.SIGHUP, *WARNINGS]
+
+# Ending by SIGXCPU would leave a core file.
+resource.setrlimit(resource.RLIMIT_CORE, (0, 0))
 
 # With a waypoint for each second, the report is too large for a pipe to hold.
 SECONDS = 10_000
@@ -44,6 +49,12 @@ runs = [start_printing() for _ in SIGNALS]
 for kind, (run, _) in zip(SIGNALS, runs):
     run.send_signal(kind)
 
+# A warning may be repeated, as SIGXCPU is every second.
+time.sleep(0.5)
+for kind, (run, _) in zip(SIGNALS, runs):
+    if kind in WARNINGS:
+        run.send_signal(kind)
+
 # This is longer than the time that a canceled write, or a cleanup, gets to finish.
 time.sleep(6)
 for kind, (run, first_byte) in zip(SIGNALS, runs):
@@ -54,7 +65,7 @@ for kind, (run, first_byte) in zip(SIGNALS, runs):
     assert run.wait() == -kind, (kind, run.returncode)
 
 # If the reader goes away, the exit code says that the report was lost, even after a signal.
-for kind in [None, signal.SIGTERM]:
+for kind in [None, signal.SIGTERM, *WARNINGS]:
     run, _ = start_printing()
     if kind:
         run.send_signal(kind)
