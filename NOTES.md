@@ -48,7 +48,10 @@ None.
   `--timeout`. If one is still running then, it's killed, and the attempt has failed.
 - Of a calculator's standard error, only the last 4 KB are kept. The last line of that is shown if
   it exits with an error or crashes, but not if it times out or its answer is refused.
-- After a signal, a run has a minute to stop its calculators and print its report. A second Ctrl-C
-  ends it at once, with no report.
+- After SIGINT, SIGTERM or SIGHUP, a run has a minute to stop its calculators and print its report.
+  A second Ctrl-C ends it at once, with no report.
+- After a scheduler's warning there's no such limit, since a warning never cuts a report short. If
+  one of those three signals comes as well, its minute applies, and the program ends by it.
+- A warning stops the run even if the program was started with that signal ignored.
 - A signal during a correction drops that correction, so the report has the last round's results.
 - A signal during the first rough pass ends the run with no report, since nothing has settled yet.

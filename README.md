@@ -61,8 +61,11 @@ It's printed as JSON, while progress and failures go to standard error.
 | `path` | Each slice's `span`, whether it's `settled`, and its `start`, `waypoints` and `end`. The end is null if it has no result. |
 
 The exit code is 0 if the whole flight is settled, 1 if only a part or none is, 2 for a bad command
-line or flight, and 3 if the report couldn't be written. SIGINT, SIGTERM or SIGHUP stops the
-calculators and prints the report, and the program then ends by that signal.
+line or flight, and 3 if the report couldn't be written.
+
+SIGINT, SIGTERM or SIGHUP stops the calculators and prints the report, and the program then ends by
+that signal. So does a batch scheduler's warning: SIGXCPU, SIGUSR1 or SIGUSR2. SIGQUIT ends the
+program at once, with no report.
 
 ## What's proved, and what's only tested
 Proved, for every flight that's accepted and whatever the calculator answers:
@@ -76,8 +79,8 @@ Proved, for every flight that's accepted and whatever the calculator answers:
   result. Only then can the outcome be `calculator_failed`, and only at `--max-rounds` can it be
   `round_limit`. A run takes no more rounds than it has slices, or than `--max-rounds`.
 - However the rounds end, the report is printed, unless writing it fails. It shows every slice as
-  the run left it, with its result and whether it's settled. The signal handling that begins before
-  the first round stays in place until the report is written.
+  the run left it, with its result and whether it's settled. The program asks to catch those six
+  signals before the first round, and doesn't let go of them until the report is written.
 - The outcome is `settled` exactly when every slice is, which is exactly when `settled_until` is the
   flight's duration.
 - A run that no signal ends exits with 0 exactly when the whole flight is settled and printed.
@@ -91,9 +94,9 @@ Where those proofs stop:
   code does.
 - That the calculator really computed from the request that it repeats is taken on trust.
 - They don't say that a run gets to its end. A calculator with no `--timeout` can take forever. The
-  report is lost or cut short by a signal other than those three, such as SIGKILL or SIGXCPU, by a
+  report is lost or cut short by a signal other than those six, such as SIGKILL or SIGQUIT, by a
   signal during the first rough pass, by a second Ctrl-C, by running out of memory, or if stopping
-  and printing take more than a minute after a signal.
+  and printing take more than a minute after SIGINT, SIGTERM or SIGHUP.
 
 Checked at run time: each state is finite, waypoints are in order inside their slice, a settled
 slice has a result, and each answer still fits its slice when it's recorded.

@@ -23,7 +23,7 @@ import ./trajectory
 const exit_bad_input: u8 = 2
 const exit_output_lost: u8 = 3
 
-// How long a run has to stop its calculators and print its report after a signal.
+// How long a run has to stop its calculators and print its report after SIGINT, SIGTERM or SIGHUP.
 const grace_period = 1m
 
 type Timeout = Duration where it > 0s, "has to be more than 0s"
@@ -56,6 +56,21 @@ fn report_error(code: u8, message: Str) -> u8 {
 }
 
 fn as_json(summary: Report) -> Text { "{json.pretty(json.encode(summary))}\n" }
+
+// Runs `work`, and cancels it at a request to stop or at a batch scheduler's warning. Returns its
+// exit code, and the signal if one came before it ended.
+fn until_stopped(work: fn() -> u8) -> (u8, SignalKind?) {
+  // Warnings are queued, so they start no grace period. The scheduler has a deadline of its own.
+  sockets.receive_signals([:xcpu, :usr1, :usr2], warnings => {
+    ((code, request), warning) = tasks.race(
+      () => sockets.until_signal([:int, :term, :hup], grace_period, work),
+      () => warnings.next(),
+    )
+
+    // A warning that came after the work's last wait is still in the queue.
+    (code, request else warning else warnings.next(wait: 0s))
+  })
+}
 
 // The report on the path as the run left it has been printed, and nothing else has.
 spec fn has_printed_the_run() -> Bool {
@@ -115,7 +130,7 @@ fn main() -> u8 {
     return report_error(exit_bad_input, "can't read the flight: {e}")
   }
 
-  var path = trajectory.rough_pass(plan) catch e { return report_error(exit_bad_input, "{e}") }
+  first_guess = trajectory.rough_pass(plan) catch e { return report_error(exit_bad_input, "{e}") }
   limits = Limits {
     jobs: options.jobs else cores.count(),
     attempts: options.attempts,
@@ -126,7 +141,8 @@ fn main() -> u8 {
   outside = Program { command, timeout: options.timeout else forever }
 
   // A signal stops the calculators, and what has settled so far is still printed.
-  (code, received) = sockets.until_signal([:int, :term, :hup], grace_period, () => {
+  (code, received) = until_stopped(() => {
+    var path = copy first_guess
     ending = with Calculator = outside { parareal.solve(edit path, limits) }
     tasks.uncanceled(forever, () => io.write_stdout(as_json(report.of(path, ending)))) catch e {
       return report_error(exit_output_lost, "the output is incomplete: {e}")

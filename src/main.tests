@@ -1,4 +1,5 @@
 // These tests run the real main on a simulated machine, with a simulated calculator program.
+import sockets { FakeSignals }
 import tasks
 import unix { SignalKind }
 import server/scenarios { CommandResult, run_command, start_command }
@@ -149,6 +150,40 @@ test "after each signal, the settled part is still reported" with scenarios {
     _ = tasks.sleep(90s)
     process.signal(signal)
     expect process.wait_for_exit(5s) == code
+
+    printed = json.decode<Report>(process.stdout()) catch _ { panic("the report can't be read") }
+    expect printed.outcome == :interrupted and printed.settled_until == 3
+  })
+}
+
+test "after a warning, the report may take any time to write" with Signals = FakeSignals.new() {
+  warning = each(SignalKind.xcpu, SignalKind.usr1, SignalKind.usr2)
+  Signals.after(1s, warning)
+  stopped = until_stopped(() => {
+    expect tasks.sleep(1h) == :canceled
+    expect tasks.uncanceled(forever, () => tasks.sleep(1h)) == :woke
+    7
+  })
+
+  expect stopped == (7, warning)
+}
+
+test "a warning that comes as the work ends isn't dropped" with Signals = FakeSignals.new() {
+  stopped = until_stopped(() => {
+    Signals.after(0s, :usr1)
+    7
+  })
+
+  expect stopped == (7, SignalKind.usr1)
+}
+
+test "a warning that's followed by SIGTERM still gives one whole report" with scenarios {
+  with_flight(coasting_json, () => {
+    process = start_command("flight.json -c engine -j 4")
+    _ = tasks.sleep(90s)
+    process.signal(:usr1)
+    process.signal(:term)
+    expect process.wait_for_exit(5s) == 143
 
     printed = json.decode<Report>(process.stdout()) catch _ { panic("the report can't be read") }
     expect printed.outcome == :interrupted and printed.settled_until == 3
