@@ -127,6 +127,15 @@ wait $! || code=$?
 [ "$code" = 143 ] || { echo "exit code $code after an ignored SIGTERM"; exit 1; }
 expect_text out '"settled_until": 3,'
 
+# A calculator that keeps printing is stopped at 256 MiB. This one would end at four times that, so
+# that a fault here can't use up the machine's memory.
+expect_exit 1 --jobs 1 --attempts 1 --calculator sh -- -c '
+  mkdir answered_once 2> /dev/null && exec ./at_rest
+  yes | head -c 1073741824'
+expect_text err 'its answer is longer than 268435456 bytes (see --max-answer-bytes)'
+expect_text out '"outcome": "calculator_failed"'
+expect_text out '"settled_until": 3,'
+
 # A report that can't be written isn't a success.
 code=0
 "$PROGRAM" flight.json --calculator ./at_rest > /dev/full 2> err || code=$?
