@@ -3,6 +3,7 @@
 import exec
 import json
 import ./calculator { Calculator }
+import ./spans { Positive }
 import ./trajectory { Answer, Request }
 
 // How long a calculator's own processes, such as a pool or a `tee`, get to end after it exits.
@@ -11,7 +12,13 @@ const helpers_grace = 5s
 // A calculator may log for hours, so only this much is kept, from the end of its errors.
 const kept_error_bytes = 4096
 
-pub data Program { command: Command, timeout: Duration = forever }
+pub const default_max_answer_bytes = 256 << 20
+
+pub data Program {
+  command: Command,
+  timeout: Duration = forever,
+  max_answer_bytes: Positive = default_max_answer_bytes,
+}
 
 pub Program is Calculator {
   fn calculate(self, request: Request) -> Calculator.calculate {
@@ -19,6 +26,9 @@ pub Program is Calculator {
     claim if result is :answered(answer) {
       any json.decode_strict<Answer>(_, _, _) returned given { identical(given, answer) }
     }
+
+    // No answer is read from more output than the limit allows.
+    claim before json.decode_strict<Answer>(source, _, _) { source.size <= @max_answer_bytes }
 
     // In a tree, stopping a wrapper script also stops whatever it started.
     options = exec.Start { input_permit: exec.any_input(), group: :tree(helpers_grace) }

@@ -12,9 +12,13 @@ fn request() -> Request {
   Request { span: Span { from: 3, to: 6 }, start: on_line(0.1, 2.0) }
 }
 
-fn reply_from(script: Script) -> Calculator.calculate {
+fn reply_from(
+  script: Script,
+  max_answer_bytes: Positive = default_max_answer_bytes,
+) -> Calculator.calculate {
   Exec.register("calc", script)
-  with Calculator = Program { command: "calc" } { Calculator.calculate(request()) }
+  program = Program { command: "calc", max_answer_bytes }
+  with Calculator = program { Calculator.calculate(request()) }
 }
 
 fn printing(output: Str) -> Script { Script { steps: [:read_to_end, :stdout(output)] } }
@@ -40,6 +44,55 @@ test "only the end of a program's errors is kept, however much it writes there" 
   expect reply_from(Script { code: 7, steps }) == :failed(
     "it exited with code 7: " + (progress_bar + ": no license\n").last_bytes(4096).trim()
   )
+}
+
+fn too_long(limit: Int) -> Calculator.calculate {
+  :failed("its answer is longer than {limit} bytes (see --max-answer-bytes)")
+}
+
+// What a program may do before or after it prints a good answer.
+type Padding = spaces(u16) | errors(u16) | pause
+
+fn Padding.step(self) -> exec.ScriptStep {
+  match self {
+    :spaces(count) => :stdout(" ".repeat(count))
+    :errors(count) => :stderr("x".repeat(count))
+    :pause => :sleep(1s)
+  }
+}
+
+test "an answer is used exactly when all of the output fits the limit" (
+  earlier: List<Padding>,
+  later: List<Padding>,
+  room: i8,
+) {
+  var steps: List<exec.ScriptStep> = [:read_to_end]
+  steps.append(earlier.map(padding => padding.step()))
+  steps.push(:stdout(answer_json))
+  steps.append(later.map(padding => padding.step()))
+  printed = steps.sum(step => if step is :stdout(text) { text.size } else { 0 })
+
+  limit = printed + room
+  expect reply_from(Script { steps }, limit)
+    == if room >= 0 {
+      :answered(Answer { request: request(), end: on_line(6.1, 2.0) })
+    } else {
+      too_long(limit)
+    }
+}
+
+test "a program is stopped at its first byte too many, and isn't waited for" {
+  steps: List<exec.ScriptStep> = [
+    :read_to_end,
+    :stdout(answer_json),
+    :sleep(1m),
+    :stdout("\n"),
+    :sleep(1h),
+  ]
+  script = Script { steps, code: each(0, 7), ignores_signals: each(false, true) }
+  began = Clock.monotonic()
+  expect reply_from(script, answer_json.size) == too_long(answer_json.size)
+  expect 1m <= Clock.monotonic() - began < 1m + 2s
 }
 
 test "an answer that's damaged or not finite isn't used" {
