@@ -44,6 +44,8 @@ None.
   later slices have results then depends on the number of jobs, but the settled part doesn't.
 - A slice whose start didn't change keeps its result, and isn't sent again.
 - The pause between attempts starts at up to half a second, and doubles up to 10 seconds.
+- A calculator that's stopped, for its answer's size or any other reason, is sent SIGTERM along with
+  its processes, and what's left of them is killed a second later.
 - The processes that a calculator starts get 5 seconds to end after it exits, which count toward
   `--timeout`. If one is still running then, it's killed, and the attempt has failed.
 - Of a calculator's standard error, only the last 4 KB are kept. The last line of that is shown if

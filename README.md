@@ -17,6 +17,7 @@ alone if you have more processors than it takes rounds.
 | `--attempts N` | How many times a slice is tried in one round. The default is 3. |
 | `--timeout 10m` | Stops an attempt that takes longer. There's no limit by default. |
 | `--max-rounds N` | Stops after this many rounds, even if some slices aren't settled. |
+| `--max-answer-bytes N` | Stops an attempt that writes more than this on its standard output. The default is 268435456 (256 MiB). |
 | `-- ARGUMENT...` | Passed on to the calculator. |
 
 ## The flight
@@ -45,6 +46,10 @@ It writes an answer on its standard output, and exits with 0:
 
 `request` repeats what it computed from, with all of its digits, or the answer is refused.
 `waypoints` is optional. Their times are whole seconds, in order, strictly between `from` and `to`.
+
+Every byte of one attempt's standard output counts toward `--max-answer-bytes`, even white space.
+At the first byte too many, the calculator and its processes are stopped, nothing that it wrote is
+used, and the attempt has failed.
 
 A failure on a later slice doesn't end the run, since its start may only be a poor guess. The run
 stops when the first unsettled slice has used up its attempts.

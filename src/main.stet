@@ -37,6 +37,9 @@ data Options {
   attempts: Positive = 3,   // how many times to try a slice in one round
   timeout: Timeout?,        // stop an attempt that takes longer than this, such as 10m
   max_rounds: Positive?,    // stop after this many rounds, even if some slices aren't settled
+
+  // stop an attempt that writes more than this on its standard output
+  max_answer_bytes: Positive = program.default_max_answer_bytes,
 }
 
 Options is cli.Cli {
@@ -138,7 +141,11 @@ fn main() -> u8 {
   }
 
   command = exec.any_program(options.calculator.setting(), options.arguments)
-  outside = Program { command, timeout: options.timeout else forever }
+  outside = Program {
+    command,
+    timeout: options.timeout else forever,
+    max_answer_bytes: options.max_answer_bytes,
+  }
 
   // A signal stops the calculators, and what has settled so far is still printed.
   (code, received) = until_stopped(() => {

@@ -9,8 +9,9 @@ import ./samples { coasting_json, faint_mass_json, on_line }
 import ./trajectory { Answer, Request }
 
 // Takes a minute over each slice, and knows of an engine that adds 1 to the speed as the slice
-// ends. With `--crash-at SECOND`, it fails on the slice that starts then. With `--slow` it takes
-// most of a day, and with `--round` it starts from the nearest whole position.
+// ends. With `--crash-at SECOND`, it fails on the slice that starts then, and with `--babble-at
+// SECOND` it follows that slice's answer with blank lines for ever. With `--slow` it takes most of a
+// day, and with `--round` it starts from the nearest whole position.
 fn engine() -> u8 {
   var request = json.decode<Request>(io.read_stdin()) catch e { return io.report(2, "{e}") }
   if Env.args() is [option] and option == "--round" {
@@ -18,15 +19,21 @@ fn engine() -> u8 {
   }
 
   Log.line("chatter that the analyst isn't shown")
-  if Env.args() is [_, second] and second.to_int() == request.span.from {
-    return io.report(9, "crashed")
-  }
+  if is_asked_to("--crash-at", request) { return io.report(9, "crashed") }
 
   _ = tasks.sleep(if Env.args() is [option] and option == "--slow" { 23h } else { 1m })
   speed = request.start.velocity.x
   end = on_line(request.start.position.x + speed * F64(request.span.seconds()), speed + 1.0)
   Console.print(json.encode(Answer { request, end }))
+  while is_asked_to("--babble-at", request) and tasks.sleep(1s) is :woke {
+    Console.print("\n".repeat(100))
+  }
+
   0
+}
+
+fn is_asked_to(wanted: Str, request: Request) -> Bool {
+  Env.args() is [option, second] and option == wanted and second.to_int() == request.span.from
 }
 
 fn with_flight(text: Str, scene: fn()) {
@@ -203,6 +210,33 @@ test "a limit of zero is refused" with scenarios {
   with_flight(coasting_json, () => {
     option = each("--jobs 0", "--attempts 0", "--timeout 0s", "--max-rounds 0")
     expect run_command("flight.json -c engine {option}").exit_code == 2
+  })
+}
+
+test "an answer's limit has to be a whole number from 1 up" with scenarios {
+  with_flight(coasting_json, () => {
+    run = run_command(
+      "flight.json -c engine --max-answer-bytes {each("0", "-1", "1.5", "1e3", "1M", "all")}"
+    )
+    expect run.exit_code == 2 and run.stdout.is_empty() and run.stderr.contains("max-answer-bytes")
+  })
+}
+
+test "an answer that's too long is a failed attempt like any other" with scenarios {
+  with_flight(coasting_json, () => {
+    run = run_command(
+      "flight.json -c engine -j 4 --attempts 2 --max-answer-bytes 1000 -- --babble-at 3"
+    )
+    printed = report_in(run)
+    expect run.exit_code == 1 and printed.outcome == :calculator_failed
+    expect printed.settled_until == 3 and printed.path[1].end is none
+
+    failures = (
+      "the calculator failed on seconds 3 to 6: "
+        + "its answer is longer than 1000 bytes (see --max-answer-bytes)\n"
+    ).repeat(2)
+    expect run.stderr
+      == "{failures}round 1: 1 of 4 slices are settled\n{failures}round 2: 1 of 4 slices are settled\n"
   })
 }
 

@@ -20,6 +20,8 @@ pub data Program {
   max_answer_bytes: Positive = default_max_answer_bytes,
 }
 
+type TooLong {}
+
 pub Program is Calculator {
   fn calculate(self, request: Request) -> Calculator.calculate {
     // The answer is passed on just as it was read, so the request in it is the program's own.
@@ -39,12 +41,17 @@ pub Program is Calculator {
       timeout: @timeout,
       input: "{json.encode(request)}\n".bytes,
       stop: exec.StopOptions { error_bytes: kept_error_bytes },
-      chunk => output.extend(chunk),
+      chunk => {
+        invariant output.size <= @max_answer_bytes
+
+        // Failing here stops the calculator and its processes.
+        if chunk.size > @max_answer_bytes - output.size { fail TooLong {} }
+        output.extend(chunk)
+      },
     ) catch e {
-      return :failed(match e.reason {
-        :exited(_) | :killed(_) => describe_failure(e.result)
-        :output_incomplete => "it left a process running"
-        else => "{e}"
+      return :failed(match e {
+        TooLong(_) => "its answer is longer than {@max_answer_bytes} bytes (see --max-answer-bytes)"
+        exec.RunError(error) => describe_error(error)
       })
     }
 
@@ -56,6 +63,14 @@ pub Program is Calculator {
     }
 
     :answered(answer)
+  }
+}
+
+fn describe_error(error: exec.RunError) -> Text {
+  match error.reason {
+    :exited(_) | :killed(_) => describe_failure(error.result)
+    :output_incomplete => "it left a process running"
+    else => "{error}"
   }
 }
 
