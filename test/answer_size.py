@@ -18,7 +18,7 @@ ANSWER_BYTES = 181  # for either of the first two slices
 ANSWERS_THE_FIRST = """case "$request" in *'"from":0,'*) answer; exit;; esac;"""
 
 
-def run(slices, calculator, *options):
+def run(slices, calculator, *options, **variables):
     """Returns the exit code, outcome, rounds and `settled_until`, and then the log."""
     flight = {
         "start": AT_REST,
@@ -32,11 +32,20 @@ def run(slices, calculator, *options):
         [os.environ["PROGRAM"], "flight.json", *options, "-c", "sh", "--", "-c", PRELUDE + calculator],
         capture_output=True,
         text=True,
+        env=os.environ | variables,
     )
     report = json.loads(done.stdout)
     assert all(leg["settled"] or leg["end"] is None for leg in report["path"]), report
     ending = (done.returncode, report["outcome"], report["rounds"], report["settled_until"])
     return ending, done.stderr
+
+
+def is_running(process_id):
+    try:
+        os.kill(int(process_id), 0)
+    except ProcessLookupError:
+        return False
+    return True
 
 
 def limit(size, attempts=1):
@@ -75,5 +84,12 @@ for calculator in [
     ending, log = run(1, calculator, *limit(1000))
     assert ending == (1, "calculator_failed", 1, 0) and too_long(1000) in log, (calculator, log)
     assert time.monotonic() - began < 30, calculator
-    left = subprocess.run(["sh", "-c", 'kill -0 "$(cat id)"'], capture_output=True)
-    assert left.returncode != 0, f"a process outlived the run: {calculator}"
+    assert not is_running(pathlib.Path("id").read_text()), calculator
+
+# Several that print without end can fill the memory before any of them reaches the limit. That
+# only fails their attempts.
+runaway = ANSWERS_THE_FIRST + "sleep 60 & echo $! >> ids; exec yes"
+ending, log = run(5, runaway, "--jobs", "4", "--attempts", "1", STET_MEMORY="200M")
+assert ending == (1, "calculator_failed", 2, 3), log
+assert "the calculator failed on seconds 3 to 6: there's no memory left for its answer" in log, log
+assert not any(is_running(id) for id in pathlib.Path("ids").read_text().split())
