@@ -43,6 +43,9 @@ None.
 - Once the first unsettled slice has used up its attempts, the other calls are dropped. Which of the
   later slices have results then depends on the number of jobs, but the settled part doesn't.
 - A slice whose start didn't change keeps its result, and isn't sent again.
+- Each running attempt's output is held in memory, so together they can take `--jobs` times
+  `--max-answer-bytes`. One that finds no memory left fails with `there's no memory left for its
+  answer`, after a trace on standard error, and the run goes on.
 - The pause between attempts starts at up to half a second, and doubles up to 10 seconds.
 - A calculator that's stopped, for its answer's size or any other reason, is sent SIGTERM along with
   its processes, and what's left of them is killed a second later.

@@ -2,6 +2,7 @@
 // input, and writes an answer on its standard output.
 import exec
 import json
+import tasks
 import ./calculator { Calculator }
 import ./spans { Positive }
 import ./trajectory { Answer, Request }
@@ -32,38 +33,48 @@ pub Program is Calculator {
     // No answer is read from more output than the limit allows.
     claim before json.decode_strict<Answer>(source, _, _) { source.size <= @max_answer_bytes }
 
-    // In a tree, stopping a wrapper script also stops whatever it started.
-    options = exec.Start { input_permit: exec.any_input(), group: :tree(helpers_grace) }
-    var output = List<u8>()
-    run = exec.run_streaming(
-      @command,
-      options,
-      timeout: @timeout,
-      input: "{json.encode(request)}\n".bytes,
-      stop: exec.StopOptions { error_bytes: kept_error_bytes },
-      chunk => {
-        invariant output.size <= @max_answer_bytes
-
-        // Failing here stops the calculator and its processes.
-        if chunk.size > @max_answer_bytes - output.size { fail TooLong {} }
-        output.extend(chunk)
-      },
-    ) catch e {
-      return :failed(match e {
-        TooLong(_) => "its answer is longer than {@max_answer_bytes} bytes (see --max-answer-bytes)"
-        exec.RunError(error) => describe_error(error)
-      })
+    // Many attempts together can fill the memory, though each is within the limit. One that's
+    // isolated is then stopped, and the run goes on.
+    tasks.isolated(() => @attempt(request)) catch stop {
+      :failed(
+        if stop.reason == :memory { "there's no memory left for its answer" } else { "{stop}" }
+      )
     }
-
-    if run.output_if_ok() is none { return :failed(describe_failure(run)) }
-
-    // A calculator may add fields of its own, such as its step count.
-    answer = json.decode_strict<Answer>(output, ignores_unknown_names: true) catch e {
-      return :failed("its answer can't be read: {e}")
-    }
-
-    :answered(answer)
   }
+}
+
+fn Program.attempt(self, request: Request) -> Calculator.calculate {
+  // In a tree, stopping a wrapper script also stops whatever it started.
+  options = exec.Start { input_permit: exec.any_input(), group: :tree(helpers_grace) }
+  var output = List<u8>()
+  run = exec.run_streaming(
+    @command,
+    options,
+    timeout: @timeout,
+    input: "{json.encode(request)}\n".bytes,
+    stop: exec.StopOptions { error_bytes: kept_error_bytes },
+    chunk => {
+      invariant output.size <= @max_answer_bytes
+
+      // Failing here stops the calculator and its processes.
+      if chunk.size > @max_answer_bytes - output.size { fail TooLong {} }
+      output.extend(chunk)
+    },
+  ) catch e {
+    return :failed(match e {
+      TooLong(_) => "its answer is longer than {@max_answer_bytes} bytes (see --max-answer-bytes)"
+      exec.RunError(error) => describe_error(error)
+    })
+  }
+
+  if run.output_if_ok() is none { return :failed(describe_failure(run)) }
+
+  // A calculator may add fields of its own, such as its step count.
+  answer = json.decode_strict<Answer>(output, ignores_unknown_names: true) catch e {
+    return :failed("its answer can't be read: {e}")
+  }
+
+  :answered(answer)
 }
 
 fn describe_error(error: exec.RunError) -> Text {
