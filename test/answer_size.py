@@ -68,6 +68,10 @@ assert ending == (0, "settled", 1, 3), log
 ending, log = run(2, ANSWERS_THE_FIRST + "exec yes", "--attempts", "1")
 assert ending == (1, "calculator_failed", 2, 3) and too_long(256 << 20) in log, log
 
+# A larger limit holds too, even past the 1 GiB at which a JSON document stops.
+ending, log = run(1, f"spaces {1 << 30}; answer", *limit((1 << 30) + ANSWER_BYTES))
+assert ending == (0, "settled", 1, 3), log
+
 # Each slice and each attempt begins at 0.
 second_try = ANSWERS_THE_FIRST + "if mkdir tried; then exec yes; else answer; fi"
 ending, log = run(2, second_try, *limit(ANSWER_BYTES, attempts=2))
