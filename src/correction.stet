@@ -2,6 +2,7 @@
 import tasks
 import ./gravity { Gravity }
 import ./state { State }
+import ./stopping
 import ./trajectory { Request, Trajectory, keeps_settled_part, next_starts_exactly }
 
 // Estimates where a slice ends if it starts from `new_start`, given that it ends at `end` when it
@@ -36,17 +37,21 @@ fn better_starts(path: Trajectory) -> List<State> {
   starts
 }
 
-// Returns false, and changes nothing, if the task is canceled.
+// Returns false, and changes nothing, if the run is stopped.
 pub fn correct(edit path: Trajectory) -> Bool {
   require 0 < path.settled < path.slices.size
   claim keeps_settled_part(old path, path)
   claim if result { next_starts_exactly(path) } else { identical(path, old path) }
 
+  // It only gives up if a stop was requested, and it can't bring that about itself.
+  claim result or last stopping.is_requested returned true
+  claim never uses tasks except [stopping.is_requested, tasks.yield_now]
+
   // Every rough flight in it can be stopped.
   claim never uses gravity.to_the_end
 
   starts = better_starts(path)
-  if tasks.is_canceled() { return false }
+  if stopping.is_requested() { return false }
   path.restart(starts)
   true
 }

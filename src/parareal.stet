@@ -3,6 +3,7 @@ import tasks
 import ./calculator
 import ./correction
 import ./spans { Positive }
+import ./stopping
 import ./trajectory { Trajectory, keeps_settled_part, next_starts_exactly }
 
 pub data Limits {
@@ -30,6 +31,9 @@ fn refine(edit path: Trajectory, limits: Limits) {
 
   // Another slice settles, unless the calculator gave no result for the first unsettled one.
   claim path.settled > old path.settled or went_unanswered(path)
+
+  // It sets no deadline, and cancels only the calls that it starts.
+  claim never uses tasks except [tasks.map, tasks.cancel_siblings, calculator.ask]
 
   indexes = List.filled_by(path.slices.size, index => index)
   waiting = indexes.filter(index => path.slices[index].answer is none)
@@ -87,6 +91,14 @@ pub fn solve(edit path: Trajectory, limits: Limits) -> Ending {
   claim if result.outcome == :round_limit { limits.max_rounds == result.rounds }
   claim if result.outcome == :calculator_failed { went_unanswered(path) }
 
+  // It's only interrupted if a stop was requested, and it can't bring that about itself.
+  claim if result.outcome == :interrupted { last stopping.is_requested returned true }
+  claim never uses tasks except [stopping.is_requested, correction.correct, refine]
+
+  // Nor does it give up by cutting a slice's attempts, or by a panic, even in a correction.
+  claim before calculator.ask(_, attempts) { attempts == limits.attempts }
+  claim never panics except [refine]
+
   var rounds = 0
   loop {
     // Each round so far has settled a slice, and the next result will settle another.
@@ -98,7 +110,7 @@ pub fn solve(edit path: Trajectory, limits: Limits) -> Ending {
     Log.line("round {rounds}: {path.settled} of {path.slices.size} slices are settled")
 
     if path.is_settled() { return Ending { outcome: :settled, rounds } }
-    if tasks.is_canceled() { return Ending { outcome: :interrupted, rounds } }
+    if stopping.is_requested() { return Ending { outcome: :interrupted, rounds } }
     if path.settled == settled_before { return Ending { outcome: :calculator_failed, rounds } }
     if limits.max_rounds == rounds { return Ending { outcome: :round_limit, rounds } }
     if not correction.correct(edit path) { return Ending { outcome: :interrupted, rounds } }

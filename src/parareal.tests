@@ -3,7 +3,7 @@ import ./calculator { Calculator }
 import ./flight { Flight }
 import ./gravity { Gravity }
 import ./joins { Tolerance }
-import ./samples { earth_mu, on_circle }
+import ./samples { earth_mu, on_circle, on_line }
 import ./state { State }
 import ./trajectory { Answer, Request, rough_pass }
 
@@ -151,6 +151,47 @@ test "a canceled run keeps the results that it has" {
   ending = tasks.limit_waits(90s, () => solve(edit path, Limits { jobs: 2 }))
   expect ending == Ending { outcome: :interrupted, rounds: 1 }
   expect path.settled == 1 and path.slices.count(slice => slice.answer is not none) == 2
+}
+
+// Moves a resting spacecraft along by 1 in each slice, which the rough pass knows nothing of.
+data Creeping {}
+
+Creeping is Calculator {
+  fn calculate(self, request: Request) -> Calculator.calculate {
+    :answered(Answer { request, end: on_line(request.start.position.x + 1.0) })
+  }
+}
+
+fn resting(slices: Positive, seconds_each: Positive) -> Trajectory {
+  rough_pass(Flight {
+    start: on_line(1.0),
+    duration: slices * seconds_each,
+    slices,
+    gravity: Gravity { mu: 0.0, step: seconds_each },
+    tolerance: Tolerance { position: 0.0, velocity: 0.0 },
+  }) catch _ {
+    panic("nothing breaks down in empty space")
+  }
+}
+
+test "a flight of over six years settles in two rounds" with Calculator = Creeping {} {
+  var path = resting(2, 100_000_001)
+  expect solve(edit path, Limits { jobs: 2 }) == Ending { outcome: :settled, rounds: 2 }
+  expect path.settled_end() == on_line(3.0)
+}
+
+type Doublings = Int where 0 <= it <= 50
+
+test "a run that nothing stops settles, whatever its size" (
+  more_slices: u8,
+  doublings: Doublings,
+  more_jobs: u8,
+) with Calculator = Creeping {} {
+  slices = 2 + Int(more_slices)
+  var path = resting(slices, 1 << doublings)
+  expect solve(edit path, Limits { jobs: 1 + Int(more_jobs) })
+    == Ending { outcome: :settled, rounds: 2 }
+  expect path.settled_end() == on_line(F64(1 + slices))
 }
 
 test "the order of the answers doesn't change the path" {
