@@ -17,7 +17,8 @@ None.
 
 ## Other rules that a user would notice
 - A slice's join is at its start: the gap between its starting state and the accurate end of the
-  slice before it. The first slice has none. So the settled part may end at a join that's still open.
+  slice before it. The first slice has none. So the settled part may end at a join that's still
+  open.
 - Second `t` runs from `t` to `t + 1`. A flight of 10 seconds has seconds 0 to 9, and its path ends
   with the state at time 10.
 - The calculator is a program that the analyst names, and that exchanges JSON.

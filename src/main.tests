@@ -10,8 +10,8 @@ import ./trajectory { Answer, Request }
 
 // Takes a minute over each slice, and knows of an engine that adds 1 to the speed as the slice
 // ends. With `--crash-at SECOND`, it fails on the slice that starts then, and with `--babble-at
-// SECOND` it follows that slice's answer with blank lines for ever. With `--slow` it takes most of a
-// day, and with `--round` it starts from the nearest whole position.
+// SECOND` it follows that slice's answer with blank lines for ever. With `--slow` it takes most of
+// a day, and with `--round` it starts from the nearest whole position.
 fn engine() -> u8 {
   var request = json.decode<Request>(io.read_stdin()) catch e { return io.report(2, "{e}") }
   if Env.args() is [option] and option == "--round" {
@@ -236,7 +236,8 @@ test "an answer that's too long is a failed attempt like any other" with scenari
         + "its answer is longer than 1000 bytes (see --max-answer-bytes)\n"
     ).repeat(2)
     expect run.stderr
-      == "{failures}round 1: 1 of 4 slices are settled\n{failures}round 2: 1 of 4 slices are settled\n"
+      == "{failures}round 1: 1 of 4 slices are settled\n"
+        + "{failures}round 2: 1 of 4 slices are settled\n"
   })
 }
 

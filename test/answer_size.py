@@ -28,8 +28,9 @@ def run(slices, calculator, *options, **variables):
         "tolerance": {"position": 0, "velocity": 0},
     }
     pathlib.Path("flight.json").write_text(json.dumps(flight))
+    script = PRELUDE + calculator
     done = subprocess.run(
-        [os.environ["PROGRAM"], "flight.json", *options, "-c", "sh", "--", "-c", PRELUDE + calculator],
+        [os.environ["PROGRAM"], "flight.json", *options, "-c", "sh", "--", "-c", script],
         capture_output=True,
         text=True,
         env=os.environ | variables,
