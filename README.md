@@ -83,6 +83,10 @@ Proved, for every flight that's accepted and whatever the calculator answers:
 - A round settles at least one more slice, unless no attempt at the first unsettled slice gives a
   result. Only then can the outcome be `calculator_failed`, and only at `--max-rounds` can it be
   `round_limit`. A run takes no more rounds than it has slices, or than `--max-rounds`.
+- The outcome is only `interrupted` if the run was told to stop. Neither a correction nor the loop
+  over the rounds can tell it to, set it a deadline, or panic.
+- No more bytes than the size limit are ever read as an answer. Passing that limit on from the
+  command line is only tested.
 - However the rounds end, the report is printed, unless writing it fails. It shows every slice as
   the run left it, with its result and whether it's settled. The program asks to catch those six
   signals before the first round, and doesn't let go of them until the report is written.
@@ -100,8 +104,8 @@ Where those proofs stop:
 - That the calculator really computed from the request that it repeats is taken on trust.
 - They don't say that a run gets to its end. A calculator with no `--timeout` can take forever. The
   report is lost or cut short by a signal other than those six, such as SIGKILL or SIGQUIT, by a
-  signal during the first rough pass, by a second Ctrl-C, by running out of memory, or if stopping
-  and printing take more than a minute after SIGINT, SIGTERM or SIGHUP.
+  signal during the first rough pass, by a second Ctrl-C, by running out of memory other than in an
+  attempt, or if stopping and printing take more than a minute after SIGINT, SIGTERM or SIGHUP.
 
 Checked at run time: each state is finite, waypoints are in order inside their slice, a settled
 slice has a result, and each answer still fits its slice when it's recorded.
@@ -112,8 +116,11 @@ Only tested:
 - That the answers for later slices all get recorded, and that their calls are dropped once the
   first unsettled slice has failed.
 - `--jobs`, `--attempts`, `--timeout`, their defaults and the pauses between attempts.
-- That each signal gives `interrupted`, even in the middle of a correction, and that nothing else
+- That each signal tells the run to stop, even in the middle of a correction, and that nothing else
   does. That a signal doesn't cut short a report that's being written.
+- `--max-answer-bytes` and its default: that every byte counts, that an answer which fits is used,
+  and that a longer one is stopped at once with none of it used. That an attempt which finds no
+  memory left only fails that attempt.
 - That a calculator's own processes get time to end, and that none outlives the run. That only the
   end of its standard error is kept.
 - Which exit code other than 0 is used.
