@@ -126,4 +126,5 @@ Only tested:
 - Which exit code other than 0 is used.
 
 The tests compare whole runs with a serial calculation, simulate lost and late answers, and run the
-built program with real calculators and signals.
+built program with real calculators and signals. `slow/many_warnings.py` takes about a minute, and
+is run by hand.

@@ -75,6 +75,15 @@ fn until_stopped(work: fn() -> u8) -> (u8, SignalKind?) {
   })
 }
 
+// Has the program end by this signal, which it no longer catches.
+fn end_by(signal: SignalKind) {
+  Signals.exit_with_signal(signal)
+
+  // For SIGXCPU, that sometimes loses a race with the runtime's signal thread, and only exits with
+  // 152. Sending the signal and waiting leaves the ending to that thread alone.
+  if signal == :xcpu and program.signal_own_process(signal) { _ = tasks.sleep(1s) }
+}
+
 // The report on the path as the run left it has been printed, and nothing else has.
 spec fn has_printed_the_run() -> Bool {
   any parareal.solve(solved, _) returned ending {
@@ -159,6 +168,6 @@ fn main() -> u8 {
   })
 
   // Ending by the signal would hide that the report was lost.
-  if received is some(signal) and code != exit_output_lost { Signals.exit_with_signal(signal) }
+  if received is some(signal) and code != exit_output_lost { end_by(signal) }
   code
 }

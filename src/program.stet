@@ -3,6 +3,7 @@
 import exec
 import json
 import tasks
+import unix { Process, ProcessControl, SignalKind }
 import ./calculator { Calculator }
 import ./spans { Positive }
 import ./trajectory { Answer, Request }
@@ -94,4 +95,10 @@ fn describe_failure(run: exec.RunResult) -> Text {
 
   errors = run.error.utf8_lossy()
   if errors.trim().lines().last() is some(line) { "{ending}: {line}" } else { ending }
+}
+
+// Returns whether the signal was sent. This is here since no other module may signal a process.
+pub fn signal_own_process(signal: SignalKind) -> Bool {
+  own_id = Process.pid()
+  own_id > 1 and ProcessControl.signal(own_id, signal) is :done
 }
