@@ -4,7 +4,6 @@ import concurrent.futures
 import json
 import os
 import pathlib
-import resource
 import signal
 import subprocess
 import time
@@ -57,7 +56,5 @@ def stop_by(kind):
     assert stopping_time < rough_pass_time / 4, (kind, stopping_time, rough_pass_time)
 
 
-# Ending by SIGXCPU would leave a core file.
-resource.setrlimit(resource.RLIMIT_CORE, (0, 0))
 with concurrent.futures.ThreadPoolExecutor() as pool:
     list(pool.map(stop_by, [signal.SIGTERM, signal.SIGXCPU, signal.SIGUSR1, signal.SIGUSR2]))

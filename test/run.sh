@@ -93,7 +93,6 @@ expect_exit 0 --jobs 4 --attempts 1 --timeout 30s --calculator sh -- -c '
 
 # The first slice is answered. The second's calculator starts a helper, and then stops the run.
 # The run is a background job so that its process id can be known.
-ulimit -c 0  # Ending by SIGXCPU would leave a core file.
 for ending in TERM=143 XCPU=152 USR1=138 USR2=140; do
   signal=${ending%=*}
   rm -rf answered run_id

@@ -3,16 +3,12 @@
 import json
 import os
 import pathlib
-import resource
 import signal
 import subprocess
 import time
 
 WARNINGS = [signal.SIGXCPU, signal.SIGUSR1, signal.SIGUSR2]
 SIGNALS = [signal.SIGINT, signal.SIGTERM, signal.SIGHUP, *WARNINGS]
-
-# Ending by SIGXCPU would leave a core file.
-resource.setrlimit(resource.RLIMIT_CORE, (0, 0))
 
 # With a waypoint for each second, the report is too large for a pipe to hold.
 SECONDS = 10_000
