@@ -1,7 +1,9 @@
 # Notes
 
 ## Open questions about the spec
-None.
+- Is it a wasted call to ask the rough calculator about a slice that has moved, but has no old rough
+  end? It's asked, since the next correction needs the new end. But if that slice is the first
+  unsettled one, or only one round is left, the answer is never used.
 
 ## Rules that must always hold
 1. Every whole second of my flight is in exactly one slice.
@@ -14,6 +16,11 @@ None.
 7. A scheduler's warning, or a calculator that prints without end, never costs me what has settled.
 8. An answer within my limit is never refused for its size, and no part of a longer one is used.
 9. A run is only called interrupted if a signal stopped it.
+10. My rough calculator only chooses starts. Nothing that it says is ever reported as a slice's
+    result, or settles a slice.
+11. A rough end is used only with the slice and the start that it was computed from.
+12. However wrong my rough calculator is, and however often it fails in a correction, each round
+    still settles a slice if the accurate one answers.
 
 ## Other rules that a user would notice
 - A slice's join is at its start: the gap between its starting state and the accurate end of the
@@ -22,8 +29,12 @@ None.
 - Second `t` runs from `t` to `t + 1`. A flight of 10 seconds has seconds 0 to 9, and its path ends
   with the state at time 10.
 - The calculator is a program that the analyst names, and that exchanges JSON.
-- The rough pass has one point mass. Any other force is known only to the calculator, and reaches
-  the starting states through the corrections.
+- Without `--rough`, the rough pass has one point mass. Any other force is known only to the
+  calculator, and reaches the starting states through the corrections.
+- With `--rough`, a flight's `gravity` may be left out, but can't be null.
+- `--rough-arg` takes the next argument whatever it is, even if it starts with a dash.
+- The rough calculator's answer is refused for bad waypoints, though they're never used.
+- What these notes say of a calculator's attempts, output and processes goes for the rough one too.
 - An attempt has no time limit by default. So a calculator that hangs, even on a poor guess for a
   later slice, holds up the whole run.
 - -0 is the same starting state as 0, since some JSON writers drop the sign.
@@ -35,15 +46,15 @@ None.
 - Every operand after the flight goes to the calculator, even with no `--` before it.
 - With more jobs than the limit on open files allows, the extra attempts fail, and the run takes
   more rounds.
-- A flight whose first rough pass overflows, or lands exactly on the point mass, is refused. If that
-  happens in a later correction, the next slice just starts at the best end that's known. With a
-  `mu` of 0 there's no mass, and the origin is like any other place.
+- Without `--rough`, a flight whose first rough pass overflows, or lands exactly on the point mass,
+  is refused. If that happens in a later correction, the next slice just starts at the best end
+  that's known. With a `mu` of 0 there's no mass, and the origin is like any other place.
 - A mismatch that's exactly on the tolerance is within it. One too large for a float is printed as
   `"Infinity"`.
 - The report is the same for any number of jobs, if every attempt gives the same answer.
 - Once the first unsettled slice has used up its attempts, the other calls are dropped. Which of the
   later slices have results then depends on the number of jobs, but the settled part doesn't.
-- A slice whose start didn't change keeps its result, and isn't sent again.
+- A slice whose start didn't change keeps its result and its rough end, and isn't sent again.
 - Each running attempt's output is held in memory, so together they can take `--jobs` times
   `--max-answer-bytes`. One that finds no memory left fails with `there's no memory left for its
   answer`, after a trace on standard error, and the run goes on.
