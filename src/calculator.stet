@@ -1,13 +1,22 @@
-// The outside calculator, which is accurate but slow.
+// The outside calculators: the accurate one, which is slow, and the analyst's own rough one.
 import backoff
 import system
 import tasks
-import ./spans { Positive }
+import ./spans { Positive, Span }
+import ./state { State }
 import ./trajectory { Answer, Request }
 
 pub port Calculator {
   calculate(request: Request) within forever -> answered(Answer) | failed(Text)
 }
+
+// It's a port of its own, so that nothing which it says can pass for the accurate one's answer.
+pub port RoughCalculator {
+  estimate(request: Request) within forever -> answered(Answer) | failed(Text)
+}
+
+// A rough end, which keeps the request that it was computed from. Only `ask_rough` makes one.
+pub type Estimate { pub readonly request: Request, pub readonly end: State }
 
 pub type Problem = failed(Text) | wrong_request | no_answer
 
@@ -21,17 +30,47 @@ pub Problem is Shown {
   }
 }
 
+fn checked(take answer: Answer, request: Request) -> Answer {
+  if answer.request == request { answer } else { fail Problem.wrong_request }
+}
+
 fn ask_once(request: Request) -> Answer {
   claim if succeeds { result.request == request }
 
   match Calculator.calculate(request) {
-    :answered(answer) => if answer.request == request { answer } else { fail Problem.wrong_request }
+    :answered(answer) => checked(answer, request)
+    :failed(reason) => fail Problem.failed(reason)
+    :timed_out | :canceled | :malformed => fail Problem.no_answer
+  }
+}
+
+fn ask_rough_once(request: Request) -> Answer {
+  match RoughCalculator.estimate(request) {
+    :answered(answer) => checked(answer, request)
     :failed(reason) => fail Problem.failed(reason)
     :timed_out | :canceled | :malformed => fail Problem.no_answer
   }
 }
 
 // Returns none if the task is canceled, or if no attempt gives a result. Each failure is logged.
+fn first_answer(
+  name: LogLine,
+  span: Span,
+  attempts: Positive,
+  attempt: fn() -> Answer fails Problem,
+) -> Answer? {
+  var pauses = backoff.Backoff.new(max_attempts: attempts, first_delay: 500ms)
+  loop {
+    answer = attempt() catch problem {
+      if tasks.is_canceled() { return none }
+      Log.line("{name} failed on seconds {span.from} to {span.to}: {problem}")
+      if pauses.wait() { continue } else { return none }
+    }
+
+    return answer
+  }
+}
+
 pub fn ask(request: Request, attempts: Positive) -> Answer? {
   claim if result is some(answer) { answer.request == request }
   claim before Calculator.calculate(asked) { identical(asked, request) }
@@ -46,15 +85,24 @@ pub fn ask(request: Request, attempts: Positive) -> Answer? {
     if reply is :answered(given) and given.request == request { result is not none }
   }
 
-  var pauses = backoff.Backoff.new(max_attempts: attempts, first_delay: 500ms)
-  loop {
-    answer = ask_once(request) catch problem {
-      if tasks.is_canceled() { return none }
-      span = request.span
-      Log.line("the calculator failed on seconds {span.from} to {span.to}: {problem}")
-      if pauses.wait() { continue } else { return none }
-    }
+  first_answer("the calculator", request.span, attempts, () => ask_once(request))
+}
 
-    return answer
+pub fn ask_rough(request: Request, attempts: Positive) -> Estimate? {
+  claim if result is some(estimate) { estimate.request == request }
+  claim before RoughCalculator.estimate(asked) { identical(asked, request) }
+  claim 1 <= RoughCalculator.estimate.calls.size <= attempts
+
+  // It returns the end that the rough calculator gave for this very request.
+  claim if result is some(estimate) {
+    any RoughCalculator.estimate(_) returned :answered(given) {
+      given.request == request and identical(given.end, estimate.end)
+    }
   }
+
+  answer = try first_answer("the rough calculator", request.span, attempts, () => {
+    ask_rough_once(request)
+  })
+
+  Estimate { request: answer.request, end: answer.end }
 }

@@ -37,3 +37,28 @@ test "a cancel during a pause ends the attempts" {
   expect tasks.limit_waits(100ms, () => ask(request(), 9)) is none
   expect Calculator.asked_at.size == 1
 }
+
+// Gives the answer that it holds, whatever it's asked.
+data Stuck { answer: Answer }
+
+Stuck is RoughCalculator {
+  fn estimate(self, _request: Request) -> RoughCalculator.estimate { :answered(@answer) }
+}
+
+fn stuck() -> Stuck {
+  Stuck { answer: Answer { request: request(), end: on_line(2.0) } }
+}
+
+test "a rough calculator that fails is tried again" with RoughCalculator = stuck() {
+  RoughCalculator.estimate.answer_next(:failed("no license"))
+  expect ask_rough(request(), 2) == Estimate { request: request(), end: on_line(2.0) }
+  expect RoughCalculator.estimate.calls.size == 2 and Calculator.asked_at.is_empty()
+}
+
+test "a rough end for another span or another start is refused" with RoughCalculator = stuck() {
+  other = each(
+    Request { ..request(), span: Span { from: 0, to: 4 } },
+    Request { ..request(), start: on_line(1.000000000000001) },
+  )
+  expect ask_rough(other, 3) is none and RoughCalculator.estimate.calls.size == 3
+}
