@@ -30,7 +30,12 @@ fn better_starts(path: Trajectory) -> List<State> {
     end = slice.answer?.end else path.slices[index + 1].request.start
 
     // A start is only a guess until its join is checked, so a poor one can't spoil the path.
-    start = moved_end(path.plan.gravity, slice.request, end, start) else end
+    start = if path.plan.gravity is some(gravity) {
+      moved_end(gravity, slice.request, end, start) else end
+    } else {
+      end
+    }
+
     starts.push(start)
   }
 

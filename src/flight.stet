@@ -9,11 +9,23 @@ pub data Flight {
   start: State,
   duration: Positive,  // in seconds
   slices: Positive,
-  gravity: Gravity,
+  gravity: Gravity?,  // none if the analyst's rough calculator takes its place
   tolerance: Tolerance,
 } where slices <= duration, "there are more slices than seconds"
 
-pub Flight is Json
+pub Flight is Json { null_is_none = false }
 
 // A misspelled field is refused, since it would otherwise go unnoticed.
-pub fn parse(source: [u8]) -> Flight { json.decode_strict<Flight>(source) }
+pub fn parse(source: [u8], has_rough_calculator: Bool = false) -> Flight {
+  claim if succeeds { (result.gravity is none) == has_rough_calculator }
+
+  plan = json.decode_strict<Flight>(source)
+  if has_rough_calculator { return Flight { ..plan, gravity: none } }
+  if plan.gravity is none {
+    fail json.Error { path: "gravity", reason: "is needed", cause: :missing }.with_logged_path(
+      "gravity"
+    )
+  }
+
+  plan
+}

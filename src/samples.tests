@@ -1,7 +1,11 @@
 // Values that several modules' tests use.
+import sim
 import vectors { vec3 }
+import ./calculator { RoughCalculator }
 import ./flight { Flight }
+import ./joins { Tolerance }
 import ./state { State }
+import ./trajectory { Answer, Request }
 
 pub const earth_mu = 398_600.4418  // km³/s²
 
@@ -35,10 +39,37 @@ pub const coasting_json = """
 // The same flight with a mass at the origin, which is too faint to matter unless it's hit.
 pub const faint_mass_json = coasting_json.replace(`"mu": 0`, `"mu": 1e-300`)
 
+pub const no_gravity_json = coasting_json.replace(`"gravity": {"mu": 0, "step": 3},`, "")
+
 pub fn coasting() -> Flight {
   flight.parse(coasting_json) catch e { panic("the sample is valid") }
 }
 
 pub fn past_a_faint_mass() -> Flight {
   flight.parse(faint_mass_json) catch e { panic("the sample is valid") }
+}
+
+// Slices of 2 seconds from rest at x = 1, with no tolerance, for a run with a rough calculator.
+pub fn without_gravity(slices: Int) -> Flight {
+  Flight {
+    start: on_line(1.0),
+    duration: 2 * slices,
+    slices,
+    gravity: none,
+    tolerance: Tolerance { position: 0.0, velocity: 0.0 },
+  }
+}
+
+// When a request's slice begins, and the x that it starts from.
+pub fn place_of(request: Request) -> (Int, F64) { (request.span.from, request.start.position.x) }
+
+// A rough calculator that takes a second to multiply x.
+pub data Scaling { factor: F64, fails_at: List<(Int, F64)> = [] }
+
+pub Scaling is RoughCalculator {
+  fn estimate(self, request: Request) -> RoughCalculator.estimate {
+    Sim.delay(1000)
+    if @fails_at.has(place_of(request)) { return :failed("no license") }
+    :answered(Answer { request, end: on_line(@factor * request.start.position.x) })
+  }
 }

@@ -1,11 +1,12 @@
 // A flight's slices, what the calculator has said of each, and how many of them are settled.
 import json { Json }
+import ./calculator { Calculator, Estimate }
 import ./flight { Flight }
 import ./joins { Mismatch, Tolerance }
-import ./spans { Span, is_tiling }
+import ./spans { Positive, Span, is_tiling }
 import ./state { State }
 
-// What the accurate calculator is asked for: the path over this span, from this state.
+// What a calculator is asked for: the path over this span, from this state.
 pub data Request { span: Span, start: State }
 
 // A state between a slice's start and its end. `at` counts from the start of the flight.
@@ -25,7 +26,7 @@ pub Request is Json
 pub Waypoint is Json
 pub Answer is Json
 
-pub data Slice { request: Request, answer: Answer? = none }
+pub data Slice { request: Request, answer: Answer? = none, rough: Estimate? = none }
 
 pub type Trajectory {
   pub readonly plan: Flight,
@@ -39,6 +40,11 @@ pub type Trajectory {
   // A result is only kept with the span and the starting state that it was computed from.
   claim every slice in @slices {
     if slice.answer is some(answer) { answer.request == slice.request }
+  }
+
+  // So is a rough end.
+  claim every slice in @slices {
+    if slice.rough is some(estimate) { estimate.request == slice.request }
   }
 
   // The settled slices are all those before the first that doesn't fit.
@@ -66,9 +72,10 @@ RoughPassFailed is Shown {
 }
 
 // Gives each slice its first starting state.
-pub fn rough_pass(plan: Flight) -> Trajectory {
+pub fn rough_pass(plan: Flight, attempts: Positive = 1) -> Trajectory {
   claim if succeeds { identical(result.plan, plan) and result.settled == 0 }
   claim if succeeds { result.slices.all(slice => slice.answer is none) }
+  claim never uses Calculator
 
   all_spans = spans.split(plan.duration, plan.slices)
   var slices = List<Slice>(), start = plan.start
@@ -76,10 +83,19 @@ pub fn rough_pass(plan: Flight) -> Trajectory {
     invariant spans_of(slices) == all_spans[..index]
     invariant identical(if index == 0 { start } else { slices[0].request.start }, plan.start)
 
-    slices.push(Slice { request: Request { span, start } })
+    var slice = Slice { request: Request { span, start } }
     if span.to < plan.duration {
-      start = plan.gravity.fly(start, span) else fail RoughPassFailed { span }
+      end = if plan.gravity is some(gravity) {
+        gravity.fly(start, span)
+      } else {
+        slice.rough = calculator.ask_rough(slice.request, attempts)
+        slice.rough?.end
+      }
+
+      start = end else fail RoughPassFailed { span }
     }
+
+    slices.push(slice)
   }
 
   Trajectory { plan, slices, settled: 0 }

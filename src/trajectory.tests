@@ -1,4 +1,5 @@
-import ./samples { coasting, on_line, past_a_faint_mass }
+import ./calculator { RoughCalculator }
+import ./samples { Scaling, coasting, on_line, past_a_faint_mass, place_of, without_gravity }
 
 fn Trajectory.starts(self) -> List<F64> { @slices.map(slice => slice.request.start.position.x) }
 
@@ -21,6 +22,29 @@ test "a rough pass that hits the mass says where" {
 test "the rough pass doesn't fly the last slice, so it can't break down there" {
   expect rough_pass(Flight { ..past_a_faint_mass(), start: on_line(-21.0, 2.0) }).starts()
     == [-21.0, -15.0, -9.0, -3.0]
+}
+
+test "a rough calculator is asked about each slice but the last, and its ends are remembered"
+    with RoughCalculator = Scaling { factor: 3.0 } {
+  path = rough_pass(without_gravity(4))
+  expect path.starts() == [1.0, 3.0, 9.0, 27.0]
+  expect path.slices.map(slice => slice.rough?.end.position.x) == [3.0, 9.0, 27.0, none]
+  expect RoughCalculator.estimate.calls.map(call => place_of(call.args.request))
+    == [(0, 1.0), (2, 3.0), (4, 9.0)]
+}
+
+test "it isn't asked about a flight of one slice" with RoughCalculator = Scaling { factor: 3.0 } {
+  expect rough_pass(without_gravity(1)).starts() == [1.0]
+  expect RoughCalculator.estimate never called
+}
+
+test "the rough pass breaks down at the slice that uses up its attempts"
+    with RoughCalculator = Scaling { factor: 3.0, fails_at: [(2, 3.0)] } {
+  expect rough_pass(without_gravity(4), attempts: 2) fails RoughPassFailed {
+    span: Span { from: 2, to: 4 },
+  }
+
+  expect RoughCalculator.estimate.calls.map(call => call.args.request.span.from) == [0, 2, 2]
 }
 
 test "a slice waits for all the earlier ones" {
