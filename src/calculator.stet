@@ -102,6 +102,9 @@ pub fn ask_rough(request: Request, attempts: Positive) -> Estimate? {
   claim before RoughCalculator.estimate(asked) { identical(asked, request) }
   claim 1 <= RoughCalculator.estimate.calls.size <= attempts
 
+  // It sets no deadline and cancels nothing, so it can't stop the run.
+  claim never uses tasks except [tasks.is_canceled, backoff.Backoff.wait, RoughCalculator.estimate]
+
   // It returns the end that the rough calculator gave for this very request.
   claim if result is some(estimate) {
     any RoughCalculator.estimate(_) returned :answered(given) {

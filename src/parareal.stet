@@ -8,7 +8,7 @@ import ./trajectory { Trajectory, keeps_settled_part, next_starts_exactly }
 
 pub data Limits {
   jobs: Positive,          // how many slices the calculator may work on at once
-  attempts: Positive = 1,  // for each slice, in each round
+  attempts: Positive = 1,  // for each slice, in each round and each correction
   max_rounds: Positive? = none,
 }
 
@@ -97,6 +97,7 @@ pub fn solve(edit path: Trajectory, limits: Limits) -> Ending {
 
   // Nor does it give up by cutting a slice's attempts, or by a panic, even in a correction.
   claim before calculator.ask(_, attempts) { attempts == limits.attempts }
+  claim before calculator.ask_rough(_, attempts) { attempts == limits.attempts }
   claim never panics except [refine]
 
   var rounds = 0
@@ -113,6 +114,8 @@ pub fn solve(edit path: Trajectory, limits: Limits) -> Ending {
     if stopping.is_requested() { return Ending { outcome: :interrupted, rounds } }
     if path.settled == settled_before { return Ending { outcome: :calculator_failed, rounds } }
     if limits.max_rounds == rounds { return Ending { outcome: :round_limit, rounds } }
-    if not correction.correct(edit path) { return Ending { outcome: :interrupted, rounds } }
+    if not correction.correct(edit path, limits.attempts) {
+      return Ending { outcome: :interrupted, rounds }
+    }
   }
 }

@@ -28,6 +28,10 @@ pub Answer is Json
 
 pub data Slice { request: Request, answer: Answer? = none, rough: Estimate? = none }
 
+// A new start for a slice, with the rough end from there if the rough calculator has just given
+// one.
+pub data Guess { start: State, rough: Estimate? = none }
+
 pub type Trajectory {
   pub readonly plan: Flight,
   pub readonly slices: List<Slice>,
@@ -152,11 +156,15 @@ pub fn Trajectory.record(edit self, index: Int, take answer: Answer) -> Bool {
   true
 }
 
-// Gives each unsettled slice a new start. One that moves loses its result.
-pub fn Trajectory.restart(edit self, starts: [State]) {
-  require @settled > 0 and starts.size == @slices.size - @settled
+// Gives each unsettled slice a new start. One that moves loses its result and its old rough end.
+pub fn Trajectory.restart(edit self, guesses: [Guess]) {
+  require @settled > 0 and guesses.size == @slices.size - @settled
+  proved require every offset, guess in guesses { guess.is_for(@slices[@settled + offset]) }
   claim keeps_settled_part(old self, self)
-  claim every offset, start in starts { @slices[old @settled + offset].request.start == start }
+  claim every offset, guess in guesses {
+    @slices[old @settled + offset].request.start == guess.start
+  }
+
   claim every index, slice in old @slices {
     if @slices[index].request.start == slice.request.start {
       identical(@slices[index], slice)
@@ -165,14 +173,22 @@ pub fn Trajectory.restart(edit self, starts: [State]) {
     }
   }
 
-  for offset, start in starts {
+  for offset, guess in guesses {
     edit slice = @slices[@settled + offset]
-    if slice.request.start != start {
-      slice = Slice { request: Request { span: slice.request.span, start } }
+    if slice.request.start != guess.start {
+      request = Request { span: slice.request.span, start: guess.start }
+      slice = Slice { request, rough: guess.rough }
     }
   }
 
   @settled = count_settled(@slices, @settled, @plan.tolerance)
+}
+
+// Any rough end that it has was computed over this slice's span, and from the new start.
+pub spec fn Guess.is_for(self, slice: Slice) -> Bool {
+  if @rough is some(estimate) {
+    estimate.request.span == slice.request.span and estimate.request.start == @start
+  }
 }
 
 // The first unsettled slice starts just where the settled part ends, so its result will settle it.

@@ -79,7 +79,8 @@ test "a slice keeps its result only while its start stays the same" {
   var path = rough_pass(coasting())
   for index, x in [8.0, 13.0, 19.0, 25.0] { path.end_at(index, x) }
   late = path.slices[1].answer else panic("it was just recorded")
-  path.restart([on_line(8.0, 2.0), on_line(13.0, 2.0), on_line(19.0, 2.5)])
+  starts = [on_line(8.0, 2.0), on_line(13.0, 2.0), on_line(19.0, 2.5)]
+  path.restart(starts.map(start => Guess { start }))
   expect path.slices.map(slice => slice.answer is not none) == [true, false, true, false]
   expect not path.record(1, late)
 }
