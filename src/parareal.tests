@@ -1,9 +1,9 @@
 import sim
-import ./calculator { Calculator }
+import ./calculator { Calculator, RoughCalculator }
 import ./flight { Flight }
 import ./gravity { Gravity }
 import ./joins { Tolerance }
-import ./samples { earth_mu, on_circle, on_line }
+import ./samples { Scaling, earth_mu, on_circle, on_line, place_of, without_gravity }
 import ./state { State }
 import ./trajectory { Answer, Request, rough_pass }
 
@@ -206,4 +206,111 @@ test "whatever fails, the settled part is what a serial run gives" {
   ending = simulate(() => solve(edit path, Limits { jobs: 3 }))
   expect path.settled_end() == serial_end(path)
   expect ending.outcome == if path.settled == 4 { :settled } else { :calculator_failed }
+}
+
+test "however wrong the rough calculator is, and whatever fails, the settled part is exact"
+    with Calculator = Creeping {}, RoughCalculator = Scaling { factor: each(0.0, -7.0, 1e60) } {
+  var path = rough_pass(without_gravity(5))
+  ending = simulate(() => solve(edit path, Limits { jobs: 3 }))
+  expect path.settled_end() == on_line(F64(1 + path.settled))
+  expect ending.outcome == if path.settled == 5 { :settled } else { :calculator_failed }
+}
+
+// The numbers are small, so that a correction often leaves a start where it was.
+type Small = Int where -2 <= it <= 2
+
+// What a calculator does with one slice. It fails from a start that leaves `fails_on` over when
+// it's divided by 5.
+data Rule { factor: Small, offset: Small, fails_on: Small? }
+
+fn Rule.end_from(self, x: F64) -> F64? {
+  if @fails_on is some(remainder) and x % 5.0 == F64(remainder) { return none }
+  F64(@factor) * x + F64(@offset)
+}
+
+data Ruled { rules: List<Rule> }
+
+fn Ruled.answer(self, request: Request) -> Answer? {
+  (from, x) = place_of(request)
+  Answer { request, end: on_line(try @rules[from / 2].end_from(x)) }
+}
+
+Ruled is Calculator {
+  fn calculate(self, request: Request) -> Calculator.calculate {
+    :answered(@answer(request) else return :failed("no license"))
+  }
+}
+
+Ruled is RoughCalculator {
+  fn estimate(self, request: Request) -> RoughCalculator.estimate {
+    :answered(@answer(request) else return :failed("no license"))
+  }
+}
+
+// The starts that a run ends with, and all that it asked the rough calculator.
+data Course { starts: List<F64>, rounds: Int, asked: List<(Int, F64)> }
+
+// A plain model of a run with a rough calculator, which shares no code with the real one.
+fn modeled(accurate: [Rule], rough: [Rule], max_rounds: Int) -> Course {
+  count = accurate.size
+  var starts: List<F64> = [1.0]
+  var rough_ends = List<F64?>(), asked = List<(Int, F64)>(), rounds = 0, settled = 0
+  for index in 0..count - 1 {
+    asked.push((2 * index, starts[index]))
+    end = F64(rough[index].factor) * starts[index] + F64(rough[index].offset)
+    rough_ends.push(end)
+    starts.push(end)
+  }
+
+  loop {
+    rounds += 1
+    ends = List.filled_by(count, index => accurate[index].end_from(starts[index]))
+    settled_before = settled
+    while settled < count and ends[settled] is not none {
+      if settled > 0 and ends[settled - 1] != starts[settled] { break }
+      settled += 1
+    }
+
+    if settled == count or settled == settled_before or rounds == max_rounds { break }
+
+    old_starts = starts
+    starts[settled] = ends[settled - 1] else panic("a settled slice has a result")
+    for index in settled..count - 1 {
+      best = ends[index] else old_starts[index + 1]
+      starts[index + 1] = best
+      if starts[index] == old_starts[index] { continue }
+
+      asked.push((2 * index, starts[index]))
+      old_end = rough_ends[index]
+      rough_ends[index] = rough[index].end_from(starts[index])
+      if old_end is some(earlier) and rough_ends[index] is some(later) {
+        starts[index + 1] = best + (later - earlier)
+      }
+    }
+  }
+
+  Course { starts, rounds, asked }
+}
+
+type RoundLimit = Int where 1 <= it <= 8
+
+test "a run with a rough calculator agrees with a plain model" (
+  accurate: [Rule; 7],
+  rough: [Rule; 7],
+  max_rounds: RoundLimit,
+) {
+  // A first pass that fails would leave nothing to compare.
+  reliable = Ruled { rules: rough.map(rule => Rule { ..rule, fails_on: none }) }
+  var path = with RoughCalculator = reliable { rough_pass(without_gravity(7)) }
+
+  with Calculator = Ruled { rules: accurate }, RoughCalculator = Ruled { rules: rough } {
+    ending = solve(edit path, Limits { jobs: 1, max_rounds })
+    course = Course {
+      starts: path.slices.map(slice => slice.request.start.position.x),
+      rounds: ending.rounds,
+      asked: RoughCalculator.estimate.calls.map(call => place_of(call.args.request)),
+    }
+
+    expect course == modeled(accurate, rough, max_rounds)
+  }
 }
