@@ -1,4 +1,4 @@
-// trajectory FLIGHT --calculator PROGRAM [-- ARGUMENT...]
+// trajectory FLIGHT --calculator PROGRAM [--rough PROGRAM [--rough-arg TEXT]...] [-- ARGUMENT...]
 //
 // Reads a flight, has the calculator refine its slices, and prints a report as JSON.
 must only panic explicitly
@@ -12,12 +12,13 @@ import sockets
 import system
 import tasks
 import unix { SignalKind }
-import ./calculator { Calculator }
-import ./flight
+import ./calculator { Calculator, RoughCalculator }
+import ./flight { Flight }
 import ./parareal { Limits, Outcome }
 import ./program { Program }
 import ./report { Report }
 import ./spans { Positive }
+import ./stopping
 import ./trajectory
 
 const exit_bad_input: u8 = 2
@@ -40,13 +41,18 @@ data Options {
 
   // stop an attempt that writes more than this on its standard output
   max_answer_bytes: Positive = program.default_max_answer_bytes,
-}
+
+  rough: cli.Setting?,                 // a quick calculator to use in place of the flight's gravity
+  rough_arguments: List<cli.AnyText>,  // give the rough calculator one argument
+} where rough is not none or rough_arguments.is_empty(), "--rough-arg needs --rough"
 
 Options is cli.Cli {
   flight as "FLIGHT",
   arguments as "ARGUMENT",
   calculator as "-c --calculator PROGRAM",
-  jobs as "-j --jobs"
+  jobs as "-j --jobs",
+  rough as "--rough PROGRAM",
+  rough_arguments as "--rough-arg TEXT"
 }
 
 table exit_code(outcome: Outcome) -> u8 {
@@ -84,6 +90,22 @@ fn end_by(signal: SignalKind) {
   if signal == :xcpu and program.signal_own_process(signal) { _ = tasks.sleep(1s) }
 }
 
+// Computes a flight and prints its report. Returns the exit code.
+fn compute(plan: Flight, limits: Limits) -> u8 {
+  var path = trajectory.rough_pass(plan, limits.attempts) catch e {
+    // Nothing has settled yet, so a run that's stopped here has no report.
+    if stopping.is_requested() { return exit_code(:interrupted) }
+    return report_error(exit_bad_input, "{e}")
+  }
+
+  ending = parareal.solve(edit path, limits)
+  tasks.uncanceled(forever, () => io.write_stdout(as_json(report.of(path, ending)))) catch e {
+    return report_error(exit_output_lost, "the output is incomplete: {e}")
+  }
+
+  exit_code(ending.outcome)
+}
+
 // The report on the path as the run left it has been printed, and nothing else has.
 spec fn has_printed_the_run() -> Bool {
   any parareal.solve(solved, _) returned ending {
@@ -113,7 +135,7 @@ fn main() -> u8 {
   // There's one run, of the flight that was read, and with the round limit that was asked for.
   claim parareal.solve.calls.size <= 1
   claim before parareal.solve(path, limits) {
-    (any flight.parse(_) returned plan { identical(path.plan, plan) })
+    (any flight.parse(_, _) returned plan { identical(path.plan, plan) })
       and any cli.read<Options>(_, _, _, _, _) returned given {
         limits.max_rounds == given.max_rounds
       }
@@ -125,7 +147,8 @@ fn main() -> u8 {
   // Once a flight is accepted, its report is printed however the run ends, unless the write fails.
   claim trajectory.rough_pass never returned _ or has_printed_the_run() or io.write_stdout failed _
 
-  // Signals are caught from the first round until the last byte of the report is written.
+  // Signals are caught from the first rough pass until the last byte of the report is written.
+  claim before trajectory.rough_pass(_, _) { is_catching_signals() }
   claim before parareal.solve(_, _) { is_catching_signals() }
   claim before io.write_stdout(_) { is_catching_signals() }
 
@@ -138,11 +161,10 @@ fn main() -> u8 {
   claim result != 0 or parareal.solve called or cli.read failed _
 
   options = cli.read<Options>("trajectory") catch e { return cli.report(e) }
-  plan = flight.parse(io.read(options.flight.path())) catch e {
+  plan = flight.parse(io.read(options.flight.path()), options.rough is not none) catch e {
     return report_error(exit_bad_input, "can't read the flight: {e}")
   }
 
-  first_guess = trajectory.rough_pass(plan) catch e { return report_error(exit_bad_input, "{e}") }
   limits = Limits {
     jobs: options.jobs else cores.count(),
     attempts: options.attempts,
@@ -158,13 +180,12 @@ fn main() -> u8 {
 
   // A signal stops the calculators, and what has settled so far is still printed.
   (code, received) = until_stopped(() => {
-    var path = copy first_guess
-    ending = with Calculator = outside { parareal.solve(edit path, limits) }
-    tasks.uncanceled(forever, () => io.write_stdout(as_json(report.of(path, ending)))) catch e {
-      return report_error(exit_output_lost, "the output is incomplete: {e}")
+    with Calculator = outside {
+      rough = options.rough else return compute(plan, limits)
+      words = options.rough_arguments.map(word => word.text())
+      quick = Program { ..outside, command: exec.any_program(rough.setting(), words) }
+      with RoughCalculator = quick { compute(plan, limits) }
     }
-
-    exit_code(ending.outcome)
   })
 
   // Ending by the signal would hide that the report was lost.

@@ -5,7 +5,7 @@ import unix { SignalKind }
 import server/scenarios { CommandResult, run_command, start_command }
 import ./joins { Mismatch }
 import ./report { Report }
-import ./samples { coasting_json, faint_mass_json, on_line }
+import ./samples { coasting_json, faint_mass_json, no_gravity_json, on_line }
 import ./trajectory { Answer, Request }
 
 // Takes a minute over each slice, and knows of an engine that adds 1 to the speed as the slice
@@ -278,5 +278,57 @@ test "a flight whose rough pass breaks down is refused" with scenarios {
 test "a flight in empty space may start at the origin, or cross it" with scenarios {
   with_flight(coasting_json.replace(`"x": 1`, each(`"x": 0`, `"x": -12`)), () => {
     expect run_command("flight.json -c engine").exit_code == 0
+  })
+}
+
+test "a rough calculator that knows of the engine saves a round" with scenarios {
+  with_flight(each(coasting_json, no_gravity_json), () => {
+    run = run_command("flight.json -c engine --rough engine")
+    expect run.exit_code == 0 and run.stderr == "round 1: 4 of 4 slices are settled\n"
+    expect report_in(run).path.filter_map(leg => leg.end)
+      == [on_line(7.0, 3.0), on_line(16.0, 4.0), on_line(28.0, 5.0), on_line(43.0, 6.0)]
+  })
+}
+
+test "each calculator gets only its own arguments" with scenarios {
+  with_flight(no_gravity_json, () => {
+    expect run_command("flight.json -c engine --rough engine --rough-arg --crash-at --rough-arg 3")
+      == CommandResult {
+        exit_code: 2,
+        stderr: "the rough calculator failed on seconds 3 to 6: it exited with code 9: crashed\n".repeat(
+          3
+        ) + "trajectory: the rough pass breaks down between seconds 3 and 6\n",
+      }
+
+    expect run_command("flight.json -c engine --rough engine --attempts 1 -- --crash-at 0").stderr
+      == "the calculator failed on seconds 0 to 3: it exited with code 9: crashed\n"
+        + "round 1: 0 of 4 slices are settled\n"
+  })
+}
+
+test "the limits on an attempt apply to the rough calculator, and gravity doesn't stand in for it"
+    with scenarios {
+  with_flight(coasting_json, () => {
+    (limit, reason) = each(
+      ("--timeout 30s", `"quick": it timed out`),
+      ("--max-answer-bytes 9", "its answer is longer than 9 bytes (see --max-answer-bytes)"),
+    )
+    expect run_command("flight.json -c engine --rough quick --attempts 2 {limit}")
+      == CommandResult {
+        exit_code: 2,
+        stderr: "the rough calculator failed on seconds 0 to 3: {reason}\n".repeat(2)
+          + "trajectory: the rough pass breaks down between seconds 0 and 3\n",
+      }
+  })
+}
+
+test "--rough-arg needs --rough, and so does a flight with no gravity" with scenarios {
+  with_flight(no_gravity_json, () => {
+    run = run_command("flight.json -c engine --rough-arg 30")
+    expect run.exit_code == 2 and run.stderr.contains("--rough-arg needs --rough")
+    expect run_command("flight.json -c engine") == CommandResult {
+      exit_code: 2,
+      stderr: "trajectory: can't read the flight: \"gravity\": is needed\n",
+    }
   })
 }

@@ -4,7 +4,7 @@ import exec
 import json
 import tasks
 import unix { Process, ProcessControl, SignalKind }
-import ./calculator { Calculator }
+import ./calculator { Calculator, RoughCalculator }
 import ./spans { Positive }
 import ./trajectory { Answer, Request }
 
@@ -23,6 +23,7 @@ pub data Program {
 }
 
 type TooLong {}
+type Reply = answered(Answer) | failed(Text)
 
 pub Program is Calculator {
   fn calculate(self, request: Request) -> Calculator.calculate {
@@ -34,17 +35,38 @@ pub Program is Calculator {
     // No answer is read from more output than the limit allows.
     claim before json.decode_strict<Answer>(source, _, _) { source.size <= @max_answer_bytes }
 
-    // Many attempts together can fill the memory, though each is within the limit. One that's
-    // isolated is then stopped, and the run goes on.
-    tasks.isolated(() => @attempt(request)) catch stop {
-      :failed(
-        if stop.reason == :memory { "there's no memory left for its answer" } else { "{stop}" }
-      )
+    match @isolated_attempt(request) {
+      :answered(answer) => :answered(answer)
+      :failed(reason) => :failed(reason)
     }
   }
 }
 
-fn Program.attempt(self, request: Request) -> Calculator.calculate {
+// A rough calculator is run, limited and read just as an accurate one is.
+pub Program is RoughCalculator {
+  fn estimate(self, request: Request) -> RoughCalculator.estimate {
+    claim if result is :answered(answer) {
+      any json.decode_strict<Answer>(_, _, _) returned given { identical(given, answer) }
+    }
+
+    claim before json.decode_strict<Answer>(source, _, _) { source.size <= @max_answer_bytes }
+
+    match @isolated_attempt(request) {
+      :answered(answer) => :answered(answer)
+      :failed(reason) => :failed(reason)
+    }
+  }
+}
+
+// Many attempts together can fill the memory, though each is within the limit. One that's isolated
+// is then stopped, and the run goes on.
+fn Program.isolated_attempt(self, request: Request) -> Reply {
+  tasks.isolated(() => @attempt(request)) catch stop {
+    :failed(if stop.reason == :memory { "there's no memory left for its answer" } else { "{stop}" })
+  }
+}
+
+fn Program.attempt(self, request: Request) -> Reply {
   // In a tree, stopping a wrapper script also stops whatever it started.
   options = exec.Start { input_permit: exec.any_input(), group: :tree(helpers_grace) }
   var output = List<u8>()

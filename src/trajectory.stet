@@ -1,7 +1,9 @@
 // A flight's slices, what the calculator has said of each, and how many of them are settled.
 import json { Json }
+import tasks
 import ./calculator { Calculator, Estimate }
 import ./flight { Flight }
+import ./gravity
 import ./joins { Mismatch, Tolerance }
 import ./spans { Positive, Span, is_tiling }
 import ./state { State }
@@ -75,11 +77,14 @@ RoughPassFailed is Shown {
   }
 }
 
-// Gives each slice its first starting state.
+// Gives each slice its first starting state. It also fails if the run is stopped partway.
 pub fn rough_pass(plan: Flight, attempts: Positive = 1) -> Trajectory {
   claim if succeeds { identical(result.plan, plan) and result.settled == 0 }
   claim if succeeds { result.slices.all(slice => slice.answer is none) }
   claim never uses Calculator
+
+  // Every rough flight in it can be stopped.
+  claim never uses gravity.to_the_end
 
   all_spans = spans.split(plan.duration, plan.slices)
   var slices = List<Slice>(), start = plan.start
@@ -90,7 +95,7 @@ pub fn rough_pass(plan: Flight, attempts: Positive = 1) -> Trajectory {
     var slice = Slice { request: Request { span, start } }
     if span.to < plan.duration {
       end = if plan.gravity is some(gravity) {
-        gravity.fly(start, span)
+        gravity.fly(start, span, tasks.yield_now)
       } else {
         slice.rough = calculator.ask_rough(slice.request, attempts)
         slice.rough?.end
