@@ -58,3 +58,18 @@ def stop_by(kind):
 
 with concurrent.futures.ThreadPoolExecutor() as pool:
     list(pool.map(stop_by, [signal.SIGTERM, signal.SIGXCPU, signal.SIGUSR1, signal.SIGUSR2]))
+
+# A first pass that would take days is stopped as well, with no report.
+pathlib.Path("flight.json").write_text(json.dumps(flight | {"duration": 10**13}))
+for kind in [signal.SIGTERM, signal.SIGUSR1]:
+    run = subprocess.Popen(
+        [os.environ["PROGRAM"], "flight.json", "--calculator", *calculator],
+        stdout=subprocess.PIPE,
+        stderr=subprocess.PIPE,
+    )
+    try:
+        time.sleep(0.5)
+        run.send_signal(kind)
+        assert run.communicate(timeout=30) == (b"", b"") and run.returncode == -kind, kind
+    finally:
+        run.kill()
