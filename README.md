@@ -11,14 +11,23 @@ The example is six hours of a low Earth orbit, and its calculator needs Python 3
 settle in 6 rounds. Each round sends every unsettled slice again, so a run only beats the calculator
 alone if you have more processors than it takes rounds.
 
+Your own quick calculator can make the rough pass. Here it's the same one, with steps of 30 seconds:
+
+    tmp/main example/flight.json --calculator example/calculator.py \
+        --rough example/calculator.py --rough-arg 30 > report.json
+
+That knows of the Earth's bulge, so the flight settles in 2 rounds, which saves 4 of the 6.
+
 | Option | Meaning |
 |-|-|
 | `--jobs N` | How many slices run at once. The default is one for each processor, up to 256. Beyond 16, it's at most one for each GB of memory. |
-| `--attempts N` | How many times a slice is tried in one round. The default is 3. |
+| `--attempts N` | How many times a slice is tried in one round, or in one rough pass or correction. The default is 3. |
 | `--timeout 10m` | Stops an attempt that takes longer. There's no limit by default. |
 | `--max-rounds N` | Stops after this many rounds, even if some slices aren't settled. |
 | `--max-answer-bytes N` | Stops an attempt that writes more than this on its standard output. The default is 268435456 (256 MiB). |
-| `-- ARGUMENT...` | Passed on to the calculator. |
+| `--rough PROGRAM` | A quick calculator to use in place of the flight's `gravity`. |
+| `--rough-arg TEXT` | Gives the rough calculator one argument. Repeat it for more. |
+| `-- ARGUMENT...` | Passed on to the accurate calculator. |
 
 ## The flight
 See [example/flight.json](example/flight.json). Time is in seconds from the start of the flight, and
@@ -28,7 +37,7 @@ any one unit of length will do.
 |-|-|
 | `start` | The first state: a `position` and a `velocity`, each with `x`, `y` and `z`. |
 | `duration`, `slices` | The flight's length in whole seconds, and how many slices to cut it into. |
-| `gravity` | For the rough pass: the `mu` of a point mass at the origin, and the longest `step` in whole seconds. |
+| `gravity` | For the rough pass: the `mu` of a point mass at the origin, and the longest `step` in whole seconds. With `--rough` it may be left out, and is checked but never used. |
 | `tolerance` | How far apart the `position` and the `velocity` may be at a join. |
 
 **The tolerance is for each join, and not for the whole path.** Small jumps grow along an orbit: over
@@ -54,6 +63,25 @@ used, and the attempt has failed.
 A failure on a later slice doesn't end the run, since its start may only be a poor guess. The run
 stops when the first unsettled slice has used up its attempts.
 
+## The rough calculator
+It gets the same requests, and its answers are checked in the same way, but only their `end` is
+used, and only to choose starts. `--attempts`, `--timeout` and `--max-answer-bytes` apply to it too.
+It's asked about one slice at a time, earliest first, and never about the last. So it has to be
+quick to start as well as to run. Its calls don't count as rounds.
+
+In the first pass, each slice starts at the rough end of the one before it. If a slice uses up its
+attempts there, the flight is refused, and the accurate calculator is never started.
+
+In a correction, the first unsettled slice starts where the settled part ends. After it, each slice
+gives the next one's start as
+
+    best end + (new rough end - old rough end)
+
+The best end is the slice's accurate end, or the next slice's old start if it has no result. Old
+rough ends are remembered, so it's only asked about a start that has just moved. If the start didn't
+move, a rough end is missing or the sum isn't finite, the next slice starts at the best end. A slice
+that uses up its attempts here has no rough end until it moves again, and the run goes on.
+
 ## The report
 It's printed as JSON, while progress and failures go to standard error.
 
@@ -69,8 +97,8 @@ The exit code is 0 if the whole flight is settled, 1 if only a part or none is, 
 line or flight, and 3 if the report couldn't be written.
 
 SIGINT, SIGTERM or SIGHUP stops the calculators and prints the report, and the program then ends by
-that signal. So does a batch scheduler's warning: SIGXCPU, SIGUSR1 or SIGUSR2. SIGQUIT ends the
-program at once, with no report.
+that signal. So does a batch scheduler's warning: SIGXCPU, SIGUSR1 or SIGUSR2. In the first rough
+pass they do the same, but there's no report. SIGQUIT ends the program at once, with no report.
 
 ## What's proved, and what's only tested
 Proved, for every flight that's accepted and whatever the calculator answers:

@@ -16,9 +16,9 @@ def run(command, given=None):
     return json.loads(subprocess.check_output(command, input=given, text=True))
 
 
-def solve(flight):
+def solve(flight, *options):
     pathlib.Path("flight.json").write_text(json.dumps(flight))
-    return run([os.environ["PROGRAM"], "flight.json", "--calculator", *CALCULATOR])
+    return run([os.environ["PROGRAM"], "flight.json", *options, "--calculator", *CALCULATOR])
 
 
 def timeline(legs):
@@ -52,6 +52,14 @@ for before, join, after in zip(legs[:-1], report["joins"], legs[1:], strict=True
         gap = distance(before["end"], after["start"], part)
         assert gap <= limit and math.isclose(gap, join["mismatch"][part]), join
 
+# A rough calculator saves the rounds that README.md says, and its path is as good.
+ROUGH = ["--rough", CALCULATOR[0], "--rough-arg", CALCULATOR[1], "--rough-arg", "30"]
+quick = solve(FLIGHT, *ROUGH)
+assert (report["rounds"], quick["rounds"]) == (6, 2), (report["rounds"], quick["rounds"])
+for (at, state), (serial_at, serial_state) in zip(timeline(quick["path"]), serial, strict=True):
+    assert at == serial_at and distance(state, serial_state, "position") < 0.001, at
+
 # With no tolerance, not a digit is lost on the way to the calculator and back.
-exact = solve(FLIGHT | {"slices": 6, "tolerance": {"position": 0, "velocity": 0}})
-assert timeline(exact["path"]) == serial
+for options in [[], ROUGH]:
+    exact = solve(FLIGHT | {"slices": 6, "tolerance": {"position": 0, "velocity": 0}}, *options)
+    assert timeline(exact["path"]) == serial
