@@ -101,12 +101,20 @@ that signal. So does a batch scheduler's warning: SIGXCPU, SIGUSR1 or SIGUSR2. I
 pass they do the same, but there's no report. SIGQUIT ends the program at once, with no report.
 
 ## What's proved, and what's only tested
-Proved, for every flight that's accepted and whatever the calculator answers:
+Proved, for every flight that's accepted and whatever either calculator answers or fails to:
 - The slices cover every whole second of the flight exactly once.
 - A slice is reported as settled exactly when all the earlier ones are, it has a result, and its
   join's mismatch is within tolerance. `settled_until` is where those slices end.
-- Each result is one that the calculator gave, and is kept and reported only with the span and the
-  starting state that it names. A slice keeps its result until its start moves.
+- Each result is one that the accurate calculator gave, and is kept and reported only with the span
+  and the starting state that it names. A slice keeps its result until its start moves.
+- The rough calculator only chooses starts. Neither the first pass nor a correction gives a slice a
+  result, or settles one.
+- Each rough end is one that the rough calculator gave, and is kept and used only with the span and
+  the starting state that it names.
+- The rough calculator is never asked about the last slice. In a correction, it's only asked about
+  an unsettled slice, from a start other than its old one.
+- With `--rough`, the flight's `gravity` is never used. The accurate calculator isn't asked unless
+  the first pass has got through.
 - The path begins at the flight's starting state, and a settled slice never changes.
 - A round settles at least one more slice, unless no attempt at the first unsettled slice gives a
   result. Only then can the outcome be `calculator_failed`, and only at `--max-rounds` can it be
@@ -117,19 +125,19 @@ Proved, for every flight that's accepted and whatever the calculator answers:
   command line is only tested.
 - However the rounds end, the report is printed, unless writing it fails. It shows every slice as
   the run left it, with its result and whether it's settled. The program asks to catch those six
-  signals before the first round, and doesn't let go of them until the report is written.
+  signals before the first pass, and doesn't let go of them until the report is written.
 - The outcome is `settled` exactly when every slice is, which is exactly when `settled_until` is the
   flight's duration.
 - A run that no signal ends exits with 0 exactly when the whole flight is settled and printed.
-- A rough estimate divides its span into equal steps, and takes enough that none is longer than the
-  flight's `step`, apart from the rounding of that one division.
+- An estimate by `gravity` divides its span into equal steps, and takes enough that none is longer
+  than the flight's `step`, apart from the rounding of that one division.
 
 Where those proofs stop:
 - They begin at the flight and the answers as they were read, and end at the report that's given to
   the JSON writer. Reading and writing JSON, and running the calculator's process, are only tested.
 - Measuring the distance between two states is only tested. The proofs use the same measure as the
   code does.
-- That the calculator really computed from the request that it repeats is taken on trust.
+- That a calculator really computed from the request that it repeats is taken on trust.
 - They don't say that a run gets to its end. A calculator with no `--timeout` can take forever. The
   report is lost or cut short by a signal other than those six, such as SIGKILL or SIGQUIT, by a
   signal during the first rough pass, by a second Ctrl-C, by running out of memory other than in an
@@ -141,11 +149,15 @@ slice has a result, and each answer still fits its slice when it's recorded.
 Only tested:
 - That a valid flight is accepted, and a bad one is refused.
 - The arithmetic of a rough step and of the correction, and how fast it converges.
+- That each calculator is the program that was named for it, with its own arguments.
+- That the rough calculator is asked about every start that has moved, once and in order, and what
+  follows when it uses up its attempts.
 - That the answers for later slices all get recorded, and that their calls are dropped once the
   first unsettled slice has failed.
 - `--jobs`, `--attempts`, `--timeout`, their defaults and the pauses between attempts.
-- That each signal tells the run to stop, even in the middle of a correction, and that nothing else
-  does. That a signal doesn't cut short a report that's being written.
+- That each signal tells the run to stop, even in the middle of the first pass or a correction, and
+  that nothing else does. That it stops the rough calculator too. That a signal doesn't cut short a
+  report that's being written.
 - `--max-answer-bytes` and its default: that every byte counts, that an answer which fits is used,
   and that a longer one is stopped at once with none of it used. That an attempt which finds no
   memory left only fails that attempt.
@@ -153,6 +165,6 @@ Only tested:
   end of its standard error is kept.
 - Which exit code other than 0 is used.
 
-The tests compare whole runs with a serial calculation, simulate lost and late answers, and run the
-built program with real calculators and signals. `slow/many_warnings.py` takes about a minute, and
-is run by hand.
+The tests compare whole runs with a serial calculation and with a plain model of the corrections,
+simulate lost and late answers, and run the built program with real calculators and signals.
+`slow/many_warnings.py` takes about a minute, and is run by hand.

@@ -15,15 +15,6 @@ pub port RoughCalculator {
   estimate(request: Request) within forever -> answered(Answer) | failed(Text)
 }
 
-// Answers in a run that has no rough calculator, and never asks for one.
-data NoRoughCalculator {}
-
-NoRoughCalculator is RoughCalculator {
-  fn estimate(self, _request: Request) -> RoughCalculator.estimate { :failed("none was named") }
-}
-
-default RoughCalculator = NoRoughCalculator {}
-
 // A rough end, which keeps the request that it was computed from. Only `ask_rough` makes one.
 pub type Estimate { pub readonly request: Request, pub readonly end: State }
 

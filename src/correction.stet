@@ -26,6 +26,8 @@ fn moved_end(gravity: Gravity, request: Request, end: State, new_start: State) -
 
 // The same, by the rough end that the slice remembers and the one from its new start.
 fn estimated_end(slice: Slice, end: State, guess: Guess) -> State? {
+  // Both rough ends are this slice's: one from its old start, and one from its new start.
+  proved require if slice.rough is some(estimate) { estimate.request == slice.request }
   proved require guess.is_for(slice)
 
   shifted(end, try slice.rough?.end, try guess.rough?.end)
@@ -40,10 +42,18 @@ fn new_estimate(slice: Slice, start: State, attempts: Positive) -> Estimate? {
 // Returns a better start for each slice that isn't settled.
 fn better_starts(path: Trajectory, attempts: Positive) -> List<Guess> {
   require 0 < path.settled < path.slices.size
+  claim result.size == path.slices.size - path.settled
+  claim identical(result[0].start, path.settled_end())
+  claim every offset, guess in result { guess.is_for(path.slices[path.settled + offset]) }
 
   var start = path.settled_end()
   var guesses = List<Guess>()
   for index in path.settled..path.slices.size - 1 {
+    invariant identical(
+      if guesses.is_empty() { start } else { guesses[0].start },
+      path.settled_end(),
+    )
+
     slice = path.slices[index]
 
     // Without a result, the best guess at a slice's end is the next one's start.
@@ -72,6 +82,22 @@ pub fn correct(edit path: Trajectory, attempts: Positive = 1) -> Bool {
   require 0 < path.settled < path.slices.size
   claim keeps_settled_part(old path, path)
   claim if result { next_starts_exactly(path) } else { identical(path, old path) }
+
+  // It only chooses starts. No slice gains a result, and none is settled.
+  claim path.settled == old path.settled
+  claim every index, slice in path.slices {
+    slice.answer is none or identical(slice, old path.slices[index])
+  }
+
+  // The rough calculator is only asked about a new start of an unsettled slice, and not the last.
+  claim before calculator.ask_rough(request, _) {
+    any index in old path.settled..old path.slices.size - 1 {
+      request.span == old path.slices[index].request.span
+        and request.start != old path.slices[index].request.start
+    }
+  }
+
+  claim if old path.plan.gravity is none { Gravity.fly never called }
 
   // It only gives up if a stop was requested, and it can't bring that about itself.
   claim result or last stopping.is_requested returned true

@@ -1,6 +1,10 @@
 import ./calculator { RoughCalculator }
-import ./samples { Scaling, coasting, on_line, past_a_faint_mass, place_of, without_gravity }
+import ./samples {
+  Scaling, Unwanted, coasting, on_line, past_a_faint_mass, place_of, without_gravity,
+}
 import ./trajectory { Answer, rough_pass }
+
+with RoughCalculator = Unwanted {}
 
 fn starts(path: Trajectory) -> List<(F64, F64)> {
   path.slices.map(slice => (slice.request.start.position.x, slice.request.start.velocity.x))

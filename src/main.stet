@@ -15,7 +15,7 @@ import unix { SignalKind }
 import ./calculator { Calculator, RoughCalculator }
 import ./flight { Flight }
 import ./parareal { Limits, Outcome }
-import ./program { Program }
+import ./program { Program, Rough }
 import ./report { Report }
 import ./spans { Positive }
 import ./stopping
@@ -141,6 +141,16 @@ fn main() -> u8 {
       }
   }
 
+  // The flight's gravity is kept exactly when no rough calculator was named.
+  claim before trajectory.rough_pass(plan, _) {
+    any cli.read<Options>(_, _, _, _, _) returned given {
+      (plan.gravity is none) == (given.rough is not none)
+    }
+  }
+
+  // The accurate calculator isn't asked unless the first rough pass has got through.
+  claim before calculator.ask(_, _) { trajectory.rough_pass returned _ }
+
   // It begins with no results, so all that it reports came from the calculator.
   claim before parareal.solve(path, _) { path.slices.all(slice => slice.answer is none) }
 
@@ -178,14 +188,16 @@ fn main() -> u8 {
     max_answer_bytes: options.max_answer_bytes,
   }
 
+  rough = Rough {
+    program: options.rough.map(name => {
+      words = options.rough_arguments.map(word => word.text())
+      Program { ..outside, command: exec.any_program(name.setting(), words) }
+    }),
+  }
+
   // A signal stops the calculators, and what has settled so far is still printed.
   (code, received) = until_stopped(() => {
-    with Calculator = outside {
-      rough = options.rough else return compute(plan, limits)
-      words = options.rough_arguments.map(word => word.text())
-      quick = Program { ..outside, command: exec.any_program(rough.setting(), words) }
-      with RoughCalculator = quick { compute(plan, limits) }
-    }
+    with Calculator = outside, RoughCalculator = rough { compute(plan, limits) }
   })
 
   // Ending by the signal would hide that the report was lost.

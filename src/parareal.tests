@@ -3,7 +3,7 @@ import ./calculator { Calculator, RoughCalculator }
 import ./flight { Flight }
 import ./gravity { Gravity }
 import ./joins { Tolerance }
-import ./samples { Scaling, earth_mu, on_circle, on_line, place_of, without_gravity }
+import ./samples { Scaling, Unwanted, earth_mu, on_circle, on_line, place_of, without_gravity }
 import ./state { State }
 import ./trajectory { Answer, Request, rough_pass }
 
@@ -32,7 +32,7 @@ FakeCalculator is Calculator {
   }
 }
 
-with Calculator = FakeCalculator {}
+with Calculator = FakeCalculator {}, RoughCalculator = Unwanted {}
 
 // A flight of about one turn.
 fn orbit(slices: Positive, tolerance: F64 = 1e-6) -> Trajectory {

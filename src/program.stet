@@ -42,16 +42,21 @@ pub Program is Calculator {
   }
 }
 
-// A rough calculator is run, limited and read just as an accurate one is.
-pub Program is RoughCalculator {
+// The rough calculator, if one was named. It's run, limited and read just as the accurate one is.
+pub data Rough { program: Program? }
+
+pub Rough is RoughCalculator {
   fn estimate(self, request: Request) -> RoughCalculator.estimate {
     claim if result is :answered(answer) {
       any json.decode_strict<Answer>(_, _, _) returned given { identical(given, answer) }
     }
 
-    claim before json.decode_strict<Answer>(source, _, _) { source.size <= @max_answer_bytes }
+    claim before json.decode_strict<Answer>(source, _, _) {
+      @program is some(named) and source.size <= named.max_answer_bytes
+    }
 
-    match @isolated_attempt(request) {
+    program = @program else return :failed("none was named")
+    match program.isolated_attempt(request) {
       :answered(answer) => :answered(answer)
       :failed(reason) => :failed(reason)
     }

@@ -1,6 +1,9 @@
+import ./calculator { RoughCalculator }
 import ./flight { Flight }
-import ./samples { coasting, on_line }
+import ./samples { Unwanted, coasting, on_line }
 import ./trajectory { Answer, rough_pass }
+
+with RoughCalculator = Unwanted {}
 
 // The report on the sample flight, when its first slices have these ends.
 fn report_with(ends: [F64]) -> Report {

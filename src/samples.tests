@@ -73,3 +73,10 @@ pub Scaling is RoughCalculator {
     :answered(Answer { request, end: on_line(@factor * request.start.position.x) })
   }
 }
+
+// For flights that have gravity, which should never ask a rough calculator.
+pub data Unwanted {}
+
+pub Unwanted is RoughCalculator {
+  fn estimate(self, _request: Request) -> RoughCalculator.estimate { panic("there's gravity") }
+}

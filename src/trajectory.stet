@@ -3,7 +3,7 @@ import json { Json }
 import tasks
 import ./calculator { Calculator, Estimate }
 import ./flight { Flight }
-import ./gravity
+import ./gravity { Gravity }
 import ./joins { Mismatch, Tolerance }
 import ./spans { Positive, Span, is_tiling }
 import ./state { State }
@@ -82,6 +82,8 @@ pub fn rough_pass(plan: Flight, attempts: Positive = 1) -> Trajectory {
   claim if succeeds { identical(result.plan, plan) and result.settled == 0 }
   claim if succeeds { result.slices.all(slice => slice.answer is none) }
   claim never uses Calculator
+  claim if plan.gravity is none { Gravity.fly never called }
+  claim before calculator.ask_rough(request, _) { request.span.to < plan.duration }
 
   // Every rough flight in it can be stopped.
   claim never uses gravity.to_the_end

@@ -1,5 +1,9 @@
 import ./calculator { RoughCalculator }
-import ./samples { Scaling, coasting, on_line, past_a_faint_mass, place_of, without_gravity }
+import ./samples {
+  Scaling, Unwanted, coasting, on_line, past_a_faint_mass, place_of, without_gravity,
+}
+
+with RoughCalculator = Unwanted {}
 
 fn Trajectory.starts(self) -> List<F64> { @slices.map(slice => slice.request.start.position.x) }
 
