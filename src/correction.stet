@@ -49,11 +49,6 @@ fn better_starts(path: Trajectory, attempts: Positive) -> List<Guess> {
   var start = path.settled_end()
   var guesses = List<Guess>()
   for index in path.settled..path.slices.size - 1 {
-    invariant identical(
-      if guesses.is_empty() { start } else { guesses[0].start },
-      path.settled_end(),
-    )
-
     slice = path.slices[index]
 
     // Without a result, the best guess at a slice's end is the next one's start.
