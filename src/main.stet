@@ -44,7 +44,7 @@ data Options {
 
   rough: cli.Setting?,                 // a quick calculator to use in place of the flight's gravity
   rough_arguments: List<cli.AnyText>,  // give the rough calculator one argument
-} where rough is not none or rough_arguments.is_empty(), "--rough-arg needs --rough"
+}
 
 Options is cli.Cli {
   flight as "FLIGHT",
@@ -171,6 +171,10 @@ fn main() -> u8 {
   claim result != 0 or parareal.solve called or cli.read failed _
 
   options = cli.read<Options>("trajectory") catch e { return cli.report(e) }
+  if options.rough is none and not options.rough_arguments.is_empty() {
+    return report_error(exit_bad_input, "--rough-arg needs --rough (see --help)")
+  }
+
   plan = flight.parse(io.read(options.flight.path()), options.rough is not none) catch e {
     return report_error(exit_bad_input, "can't read the flight: {e}")
   }
@@ -188,11 +192,10 @@ fn main() -> u8 {
     max_answer_bytes: options.max_answer_bytes,
   }
 
-  rough = Rough {
-    program: options.rough.map(name => {
-      words = options.rough_arguments.map(word => word.text())
-      Program { ..outside, command: exec.any_program(name.setting(), words) }
-    }),
+  var rough = Rough { program: none }
+  if options.rough is some(name) {
+    words = options.rough_arguments.map(word => word.text())
+    rough.program = Program { ..outside, command: exec.any_program(name.setting(), words) }
   }
 
   // A signal stops the calculators, and what has settled so far is still printed.

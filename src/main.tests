@@ -292,12 +292,12 @@ test "a rough calculator that knows of the engine saves a round" with scenarios 
 
 test "each calculator gets only its own arguments" with scenarios {
   with_flight(no_gravity_json, () => {
+    failure = "the rough calculator failed on seconds 3 to 6: it exited with code 9: crashed\n"
     expect run_command("flight.json -c engine --rough engine --rough-arg --crash-at --rough-arg 3")
       == CommandResult {
         exit_code: 2,
-        stderr: "the rough calculator failed on seconds 3 to 6: it exited with code 9: crashed\n".repeat(
-          3
-        ) + "trajectory: the rough pass breaks down between seconds 3 and 6\n",
+        stderr: failure.repeat(3)
+          + "trajectory: the rough pass breaks down between seconds 3 and 6\n",
       }
 
     expect run_command("flight.json -c engine --rough engine --attempts 1 -- --crash-at 0").stderr
