@@ -1,9 +1,10 @@
 # Notes
 
 ## Open questions about the spec
-- Is it a wasted call to ask the rough calculator about a slice that has moved, but has no old rough
-  end? It's asked, since the next correction needs the new end. But if that slice is the first
-  unsettled one, or only one round is left, the answer is never used.
+- What if a flight isn't a whole number of `grid` steps? Its slices can't then all be whole steps
+  and still cover every second (rule 1). It's accepted, and the last slice also takes the seconds
+  that are left over, so it may be longer than the one before it. 610 seconds in 4 slices, with a
+  `grid` of 60, has its joins at 180, 360 and 480, and ends at 610. Should it be refused instead?
 
 ## Rules that must always hold
 1. Every whole second of my flight is in exactly one slice.
@@ -21,6 +22,8 @@
 11. A rough end is used only with the slice and the start that it was computed from.
 12. However wrong my rough calculator is, and however often it fails in a correction, each round
     still settles a slice if the accurate one answers.
+13. Every join is at a multiple of my grid, counted from the start of the flight.
+14. An accepted flight has exactly as many slices as I asked for.
 
 ## Other rules that a user would notice
 - A slice's join is at its start: the gap between its starting state and the accurate end of the
@@ -31,16 +34,19 @@
 - The calculator is a program that the analyst names, and that exchanges JSON.
 - Without `--rough`, the rough pass has one point mass. Any other force is known only to the
   calculator, and reaches the starting states through the corrections.
-- With `--rough`, a flight's `gravity` may be left out, but can't be null.
+- With `--rough`, a flight's `gravity` may be left out, but can't be null. Nor can its `grid`.
 - `--rough-arg` takes the next argument whatever it is, even if it starts with a dash.
 - The rough calculator's answer is refused for bad waypoints, though they're never used.
 - What these notes say of a calculator's attempts, output and processes goes for the rough one too.
 - An attempt has no time limit by default. So a calculator that hangs, even on a poor guess for a
   later slice, holds up the whole run.
 - -0 is the same starting state as 0, since some JSON writers drop the sign.
-- Slices differ in length by at most a second, and the longer ones come first.
-- A flight has at least one second for each slice. There's no upper limit on either, so a huge
-  number of slices can use up the memory, at about 1 KB each.
+- Slices differ in length by at most one step of the `grid`, which is a second by default. Those
+  with more whole steps come first.
+- A flight has at least one whole step for each slice, or it's refused with `there are more slices
+  than steps`. If it's short of seconds too, the message is `there are more slices than seconds`.
+- There's no upper limit on a flight's seconds or slices, so a huge number of slices can use up the
+  memory, at about 1 KB each.
 - A flight file with an unknown field is refused. An answer with one is accepted.
 - A flight's whole numbers can't be written with a point, and an answer's `waypoints` can't be null.
 - Every operand after the flight goes to the calculator, even with no `--` before it.
@@ -55,6 +61,8 @@
 - Once the first unsettled slice has used up its attempts, the other calls are dropped. Which of the
   later slices have results then depends on the number of jobs, but the settled part doesn't.
 - A slice whose start didn't change keeps its result and its rough end, and isn't sent again.
+- The rough calculator is asked about a slice that has moved even if it has no old rough end. That
+  isn't a wasted call, even if the answer is never used.
 - Each running attempt's output is held in memory, so together they can take `--jobs` times
   `--max-answer-bytes`. One that finds no memory left fails with `there's no memory left for its
   answer`, after a trace on standard error, and the run goes on.
