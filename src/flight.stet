@@ -9,9 +9,12 @@ pub data Flight {
   start: State,
   duration: Positive,  // in seconds
   slices: Positive,
-  gravity: Gravity?,  // none if the analyst's rough calculator takes its place
+  grid: Positive = 1,  // the length of the calculator's step, in seconds
+  gravity: Gravity?,   // none if the analyst's rough calculator takes its place
   tolerance: Tolerance,
-} where slices <= duration, "there are more slices than seconds"
+}
+  where slices <= duration, "there are more slices than seconds",
+    slices <= duration / grid, "there are more slices than steps"
 
 pub Flight is Json { null_is_none = false }
 

@@ -11,6 +11,7 @@ test "every field is read" {
     start: on_line(1.0, 2.0),
     duration: 12,
     slices: 4,
+    grid: 1,
     gravity: Gravity { mu: 0.0, step: 3 },
     tolerance: Tolerance { position: 0.5, velocity: 0.25 },
   }
@@ -38,4 +39,27 @@ test "gravity that's there is checked, even if it won't be used" {
   is_unused = each(false, true)
   expect refusal(`"step": 3`, `"step": 0`, is_unused) == `"gravity.step": must be at least 1`
   expect refusal(`{"mu": 0, "step": 3}`, "null", is_unused) == `"gravity": is null`
+}
+
+test "a grid is kept, with or without a rough calculator" {
+  source = coasting_json.replace(`"slices"`, `"grid": 2, "slices"`)
+  expect parse(source, has_rough_calculator: each(false, true)).grid == 2
+}
+
+test "a grid has to be a whole number from 1 up" {
+  grid = each("null", "0", "-1", "1.5", "2.0", `"2"`, "true", "[]", "9223372036854775808")
+  expect refusal(`"slices"`, "\"grid\": {grid}, \"slices\"").starts_with(`"grid": `)
+}
+
+test "a flight needs a whole step for each slice" {
+  too_few = "there are more slices than steps"
+  expect refusal(`"slices": 4`, `"slices": 4, "grid": 3`) == "accepted"
+  expect refusal(`"slices": 4`, `"slices": 5, "grid": 3`) == too_few
+  expect refusal(`"slices": 4`, `"slices": 13, "grid": 3`) == "there are more slices than seconds"
+
+  // Part of a step doesn't count.
+  expect refusal(`"slices": 4`, `"slices": 2, "grid": 5`) == "accepted"
+  expect refusal(`"slices": 4`, `"slices": 3, "grid": 5`) == too_few
+  expect refusal(`"slices": 4`, `"slices": 1, "grid": 13`) == too_few
+  expect refusal(`"slices": 4`, `"slices": 4, "grid": 9223372036854775807`) == too_few
 }

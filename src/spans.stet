@@ -21,24 +21,29 @@ pub spec fn is_tiling(spans: [Span], duration: Int) -> Bool {
     and every i in 1..spans.size { spans[i].from == spans[i - 1].to }
 }
 
-// Splits a flight as evenly as whole seconds allow. The longer spans come first.
-pub fn split(duration: Positive, count: Positive) -> List<Span> {
-  require count <= duration
+// Shares out a flight's whole steps of `grid` seconds as evenly as it can, and the spans with more
+// of them come first. The last span also takes any seconds that are left after the last whole step.
+pub fn split(duration: Positive, count: Positive, grid: Positive) -> List<Span> {
+  require count <= duration / grid
   claim result.size == count and is_tiling(result, duration)
-  claim every span in result { 0 <= span.to - span.from - duration / count <= 1 }
-
-  shortest = duration / count
-  spare = duration % count
-  var spans = List<Span>(), from = 0
-  for index in 0..count {
-    invariant spans.size == index and from == index * shortest + min(index, spare)
-    invariant index == 0 or is_tiling(spans, from)
-
-    to = from + if index < spare { shortest + 1 } else { shortest }
-    spans.push(Span { from, to })
-    from = to
+  claim every span in result {
+    0 <= span.to - span.from - duration / grid / count * grid <= grid
   }
 
+  steps = duration / grid
+  fewest = steps / count
+  spare = steps % count
+  var spans = List<Span>(), from_step = 0
+  for index in 0..count - 1 {
+    invariant spans.size == index and from_step == index * fewest + min(index, spare)
+    invariant index == 0 or is_tiling(spans, from_step * grid)
+
+    to_step = from_step + if index < spare { fewest + 1 } else { fewest }
+    spans.push(Span { from: from_step * grid, to: to_step * grid })
+    from_step = to_step
+  }
+
+  spans.push(Span { from: from_step * grid, to: duration })
   spans
 }
 

@@ -88,7 +88,7 @@ pub fn rough_pass(plan: Flight, attempts: Positive = 1) -> Trajectory {
   // Every rough flight in it can be stopped.
   claim never uses gravity.to_the_end
 
-  all_spans = spans.split(plan.duration, plan.slices)
+  all_spans = spans.split(plan.duration, plan.slices, plan.grid)
   var slices = List<Slice>(), start = plan.start
   for index, span in all_spans {
     invariant spans_of(slices) == all_spans[..index]
