@@ -37,12 +37,23 @@ any one unit of length will do.
 |-|-|
 | `start` | The first state: a `position` and a `velocity`, each with `x`, `y` and `z`. |
 | `duration`, `slices` | The flight's length in whole seconds, and how many slices to cut it into. |
+| `grid` | Optional: the length of your calculator's step, in whole seconds. The default is 1. |
 | `gravity` | For the rough pass: the `mu` of a point mass at the origin, and the longest `step` in whole seconds. With `--rough` it may be left out, and is checked but never used. |
 | `tolerance` | How far apart the `position` and the `velocity` may be at a join. |
 
 **The tolerance is for each join, and not for the whole path.** Small jumps grow along an orbit: over
 a day, joins within 1 m and 1 mm/s moved the example's end by 200 m. A tolerance of 0 gives just what
 running the slices one after another would, if the calculator treats -0 as 0.
+
+**Set `grid` if your calculator takes fixed steps,** since a slice that begins between two of them
+can throw its output off. In 64 slices, and with steps of 10 seconds (`-- 10`), the example loses 60
+of its 71 five-minute states. With `"grid": 10` it has them all.
+
+Every join is then at a multiple of `grid`, in the rough pass too. The flight's whole steps are
+shared evenly among the slices, and the earliest get one extra where they don't divide. A flight
+with fewer whole steps than slices is refused. If `duration` isn't a multiple of `grid`, the last
+slice also takes the seconds that are left over, so your calculator has to end it with a short step.
+Waypoints and the `step` in `gravity` needn't agree with the grid.
 
 ## The calculator
 It's started once for each slice, and reads a request on its standard input:

@@ -16,9 +16,9 @@ def run(command, given=None):
     return json.loads(subprocess.check_output(command, input=given, text=True))
 
 
-def solve(flight, *options):
+def solve(flight, *options, calculator=CALCULATOR):
     pathlib.Path("flight.json").write_text(json.dumps(flight))
-    return run([os.environ["PROGRAM"], "flight.json", *options, "--calculator", *CALCULATOR])
+    return run([os.environ["PROGRAM"], "flight.json", *options, "--calculator", *calculator])
 
 
 def timeline(legs):
@@ -63,3 +63,10 @@ for (at, state), (serial_at, serial_state) in zip(timeline(quick["path"]), seria
 for options in [[], ROUGH]:
     exact = solve(FLIGHT | {"slices": 6, "tolerance": {"position": 0, "velocity": 0}}, *options)
     assert timeline(exact["path"]) == serial
+
+# With steps of 10 seconds, a grid keeps every five-minute state in a path of 64 slices.
+stepped = solve(FLIGHT | {"slices": 64, "grid": 10}, calculator=[*CALCULATOR, "10"])
+assert [join["at"] % 10 for join in stepped["joins"]] == [0] * 63
+states = dict(timeline(stepped["path"]))
+for at, serial_state in serial:
+    assert at in states and distance(states[at], serial_state, "position") < 0.001, at
