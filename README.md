@@ -114,6 +114,10 @@ pass they do the same, but there's no report. SIGQUIT ends the program at once, 
 ## What's proved, and what's only tested
 Proved, for every flight that's accepted and whatever either calculator answers or fails to:
 - The slices cover every whole second of the flight exactly once.
+- There are exactly as many slices as the flight asks for, and every join is at a multiple of its
+  `grid`.
+- The function that cuts a flight gives lengths within one step of each other, and any spare whole
+  steps go to the earliest slices. That a run keeps just those lengths is only tested.
 - A slice is reported as settled exactly when all the earlier ones are, it has a result, and its
   join's mismatch is within tolerance. `settled_until` is where those slices end.
 - Each result is one that the accurate calculator gave, and is kept and reported only with the span

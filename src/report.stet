@@ -49,6 +49,7 @@ pub fn of(path: Trajectory, ending: Ending) -> Report {
   claim result.path.size == path.plan.slices and result.joins.size == result.path.size - 1
   claim spans.is_tiling(result.path.map(leg => leg.span), path.plan.duration)
   claim identical(result.path[0].start, path.plan.start)
+  claim every join in result.joins { join.at % path.plan.grid == 0 }
 
   // It shows the run as it stands, and holds back no result and no settled slice.
   claim every index, slice in path.slices {

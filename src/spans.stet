@@ -26,8 +26,17 @@ pub spec fn is_tiling(spans: [Span], duration: Int) -> Bool {
 pub fn split(duration: Positive, count: Positive, grid: Positive) -> List<Span> {
   require count <= duration / grid
   claim result.size == count and is_tiling(result, duration)
+  claim every span in result { span.from % grid == 0 }
+
+  // The lengths are within a step of each other, even with the seconds that are left over.
   claim every span in result {
     0 <= span.to - span.from - duration / grid / count * grid <= grid
+  }
+
+  // Each span has its share of the whole steps, and the spare ones go to the earliest.
+  claim every index, span in result {
+    (span.to - span.from) / grid
+      == duration / grid / count + if index < duration / grid % count { 1 } else { 0 }
   }
 
   steps = duration / grid

@@ -43,6 +43,9 @@ pub type Trajectory {
   claim @slices.size == @plan.slices and is_tiling(spans_of(@slices), @plan.duration)
   claim identical(@slices[0].request.start, @plan.start)
 
+  // No slice begins between two of the calculator's steps.
+  claim every slice in @slices { slice.request.span.from % @plan.grid == 0 }
+
   // A result is only kept with the span and the starting state that it was computed from.
   claim every slice in @slices {
     if slice.answer is some(answer) { answer.request == slice.request }
@@ -84,6 +87,7 @@ pub fn rough_pass(plan: Flight, attempts: Positive = 1) -> Trajectory {
   claim never uses Calculator
   claim if plan.gravity is none { Gravity.fly never called }
   claim before calculator.ask_rough(request, _) { request.span.to < plan.duration }
+  claim before calculator.ask_rough(request, _) { request.span.from % plan.grid == 0 }
 
   // Every rough flight in it can be stopped.
   claim never uses gravity.to_the_end
