@@ -52,6 +52,13 @@ fn refine(edit path: Trajectory, limits: Limits) {
     answer
   })
 
+  // Without this, `solve` needs a long search to show where each recorded result came from.
+  prove every answer in answers {
+    if answer is some(kept) {
+      any calculator.ask(_, _) returned some(given) { identical(given, kept) }
+    }
+  }
+
   // If it has no result here, the calculator gave none. Otherwise the loop below settles it.
   prove 0 <= first < waiting.size and waiting[first] == path.settled
   prove every at, answer in answers {
