@@ -116,36 +116,38 @@ Proved, for every flight that's accepted and whatever either calculator answers 
 - The slices cover every whole second of the flight exactly once.
 - There are exactly as many slices as the flight asks for, and every join is at a multiple of its
   `grid`.
-- The function that cuts a flight gives lengths within one step of each other, and any spare whole
-  steps go to the earliest slices. That a run keeps just those lengths is only tested.
+- A flight is cut into slices that differ by at most one `grid` step, and any spare whole steps go
+  to the earliest. That they keep those lengths through the run is only tested.
 - A slice is reported as settled exactly when all the earlier ones are, it has a result, and its
   join's mismatch is within tolerance. `settled_until` is where those slices end.
 - Each result is one that the accurate calculator gave, and is kept and reported only with the span
-  and the starting state that it names. A slice keeps its result until its start moves.
+  and the starting state in its `request`. A slice keeps its result until its start moves.
 - The rough calculator only chooses starts. Neither the first pass nor a correction gives a slice a
   result, or settles one.
 - Each rough end is one that the rough calculator gave, and is kept and used only with the span and
-  the starting state that it names.
+  the starting state in its `request`.
 - The rough calculator is never asked about the last slice. In a correction, it's only asked about
-  an unsettled slice, from a start other than its old one.
+  an unsettled slice whose start has moved.
 - With `--rough`, the flight's `gravity` is never used. The accurate calculator isn't asked unless
-  the first pass has got through.
+  the first pass succeeds.
 - The path begins at the flight's starting state, and a settled slice never changes.
 - A round settles at least one more slice, unless no attempt at the first unsettled slice gives a
-  result. Only then can the outcome be `calculator_failed`, and only at `--max-rounds` can it be
-  `round_limit`. A run takes no more rounds than it has slices, or than `--max-rounds`.
-- The outcome is only `interrupted` if the run was told to stop. Neither a correction nor the loop
-  over the rounds can tell it to, set it a deadline, or panic.
+  result. Only then can the outcome be `calculator_failed`. That a later slice's failure never cuts
+  those attempts short is only tested.
+- A run takes no more rounds than it has slices, or than `--max-rounds`. The outcome is only
+  `round_limit` if it reached `--max-rounds`.
+- The outcome is only `interrupted` if the run was told to stop. That nothing but a signal tells it
+  to is only tested.
 - No more bytes than the size limit are ever read as an answer. Passing that limit on from the
   command line is only tested.
-- However the rounds end, the report is printed, unless writing it fails. It shows every slice as
-  the run left it, with its result and whether it's settled. The program asks to catch those six
-  signals before the first pass, and doesn't let go of them until the report is written.
+- Whatever the outcome, the report is printed, unless writing it fails. It shows every slice as the
+  run left it, with its result and whether it's settled.
+- The program asks to catch SIGINT, SIGTERM, SIGHUP and a scheduler's three warnings, from before
+  the first pass until the report is written.
 - The outcome is `settled` exactly when every slice is, which is exactly when `settled_until` is the
   flight's duration.
 - A run that no signal ends exits with 0 exactly when the whole flight is settled and printed.
-- An estimate by `gravity` divides its span into equal steps, and takes enough that none is longer
-  than the flight's `step`, apart from the rounding of that one division.
+- `gravity` crosses a slice in equal steps, and none is longer than its `step`, apart from rounding.
 
 Where those proofs stop:
 - They begin at the flight and the answers as they were read, and end at the report that's given to
@@ -153,10 +155,14 @@ Where those proofs stop:
 - Measuring the distance between two states is only tested. The proofs use the same measure as the
   code does.
 - That a calculator really computed from the request that it repeats is taken on trust.
-- They don't say that a run gets to its end. A calculator with no `--timeout` can take forever. The
-  report is lost or cut short by a signal other than those six, such as SIGKILL or SIGQUIT, by a
-  signal during the first rough pass, by a second Ctrl-C, by running out of memory other than in an
-  attempt, or if stopping and printing take more than a minute after SIGINT, SIGTERM or SIGHUP.
+- They don't say that a run gets to its end. A calculator with no `--timeout` can take forever. A
+  correction is proved never to crash, but that a round doesn't is only tested.
+
+The report is lost or cut short by:
+- a signal other than those six, such as SIGKILL or SIGQUIT, or a second Ctrl-C
+- any signal that stops the first rough pass
+- taking more than a minute to stop and print after SIGINT, SIGTERM or SIGHUP
+- running out of memory, other than in an attempt. Printing takes over twice the report's size.
 
 Checked at run time: each state is finite, waypoints are in order inside their slice, a settled
 slice has a result, and each answer still fits its slice when it's recorded.
@@ -170,15 +176,14 @@ Only tested:
 - That the answers for later slices all get recorded, and that their calls are dropped once the
   first unsettled slice has failed.
 - `--jobs`, `--attempts`, `--timeout`, their defaults and the pauses between attempts.
-- That each signal tells the run to stop, even in the middle of the first pass or a correction, and
-  that nothing else does. That it stops the rough calculator too. That a signal doesn't cut short a
-  report that's being written.
+- That each of the six signals stops the run and both calculators, even in the middle of the first
+  pass or a correction. That it doesn't cut short a report that's being written.
 - `--max-answer-bytes` and its default: that every byte counts, that an answer which fits is used,
   and that a longer one is stopped at once with none of it used. That an attempt which finds no
   memory left only fails that attempt.
 - That a calculator's own processes get time to end, and that none outlives the run. That only the
   end of its standard error is kept.
-- Which exit code other than 0 is used.
+- Which exit code other than 0 is used, and that the program ends by a signal only if it got one.
 
 The tests compare whole runs with a serial calculation and with a plain model of the corrections,
 simulate lost and late answers, and run the built program with real calculators and signals.
