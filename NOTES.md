@@ -24,6 +24,7 @@
     still settles a slice if the accurate one answers.
 13. Every join is at a multiple of my grid, counted from the start of the flight.
 14. An accepted flight has exactly as many slices as I asked for.
+15. Printing my report never needs memory for all of its slices' text at once.
 
 ## Other rules that a user would notice
 - A slice's join is at its start: the gap between its starting state and the accurate end of the

@@ -150,8 +150,9 @@ Proved, for every flight that's accepted and whatever either calculator answers 
 - `gravity` crosses a slice in equal steps, and none is longer than its `step`, apart from rounding.
 
 Where those proofs stop:
-- They begin at the flight and the answers as they were read, and end at the report that's given to
-  the JSON writer. Reading and writing JSON, and running the calculator's process, are only tested.
+- They begin at the flight and the answers as they were read, and end at the parts of the report
+  that are turned into text. Reading and writing JSON, and running the calculator's process, are
+  only tested.
 - Measuring the distance between two states is only tested. The proofs use the same measure as the
   code does.
 - That a calculator really computed from the request that it repeats is taken on trust.
@@ -162,7 +163,8 @@ The report is lost or cut short by:
 - a signal other than those six, such as SIGKILL or SIGQUIT, or a second Ctrl-C
 - any signal that stops the first rough pass
 - taking more than a minute to stop and print after SIGINT, SIGTERM or SIGHUP
-- running out of memory, other than in an attempt. Printing takes over twice the report's size.
+- running out of memory, other than in an attempt. Printing takes two to three times the text of
+  the largest slice.
 
 Checked at run time: each state is finite, waypoints are in order inside their slice, a settled
 slice has a result, and each answer still fits its slice when it's recorded.
@@ -183,8 +185,10 @@ Only tested:
   memory left only fails that attempt.
 - That a calculator's own processes get time to end, and that none outlives the run. That only the
   end of its standard error is kept.
+- That the report's pieces make up the right JSON, and that it's printed a few slices at a time.
 - Which exit code other than 0 is used, and that the program ends by a signal only if it got one.
 
 The tests compare whole runs with a serial calculation and with a plain model of the corrections,
 simulate lost and late answers, and run the built program with real calculators and signals.
-`slow/many_warnings.py` takes about a minute, and is run by hand.
+Two scripts are run by hand: `slow/many_warnings.py`, which takes about a minute, and
+`slow/large_report.py`, which measures memory.

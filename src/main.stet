@@ -7,7 +7,6 @@ import cli
 import cores
 import exec
 import io
-import json
 import sockets
 import system
 import tasks
@@ -16,7 +15,7 @@ import ./calculator { Calculator, RoughCalculator }
 import ./flight { Flight }
 import ./parareal { Limits, Outcome }
 import ./program { Program, Rough }
-import ./report { Report }
+import ./report
 import ./spans { Positive }
 import ./stopping
 import ./trajectory
@@ -64,8 +63,6 @@ fn report_error(code: u8, message: Str) -> u8 {
   io.report(code, "trajectory: {system.unquoted_line(message)}")
 }
 
-fn as_json(summary: Report) -> Text { "{json.pretty(json.encode(summary))}\n" }
-
 // Runs `work`, and cancels it at a request to stop or at a batch scheduler's warning. Returns its
 // exit code, and the signal if one came before it ended.
 fn until_stopped(work: fn() -> u8) -> (u8, SignalKind?) {
@@ -99,7 +96,7 @@ fn compute(plan: Flight, limits: Limits) -> u8 {
   }
 
   ending = parareal.solve(edit path, limits)
-  tasks.uncanceled(forever, () => io.write_stdout(as_json(report.of(path, ending)))) catch e {
+  tasks.uncanceled(forever, () => report.print(path, ending)) catch e {
     return report_error(exit_output_lost, "the output is incomplete: {e}")
   }
 
@@ -108,11 +105,7 @@ fn compute(plan: Flight, limits: Limits) -> u8 {
 
 // The report on the path as the run left it has been printed, and nothing else has.
 spec fn has_printed_the_run() -> Bool {
-  any parareal.solve(solved, _) returned ending {
-    any report.of(shown, shown_ending) returned summary {
-      identical(shown, solved) and shown_ending == ending and io.printed() == as_json(summary).bytes
-    }
-  }
+  any parareal.solve(solved, _) returned ending { io.printed() == report.text(solved, ending) }
 }
 
 spec fn has_asked_for(signal: SignalKind) -> Bool {

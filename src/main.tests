@@ -1,4 +1,5 @@
 // These tests run the real main on a simulated machine, with a simulated calculator program.
+import json
 import sockets { FakeSignals }
 import system { FakeStdout }
 import tasks

@@ -1,10 +1,14 @@
 // What a run returns: the path, the mismatch at each join, and how far the settled part reaches.
+import io
 import json { Json }
 import ./joins { Mismatch }
 import ./parareal { Ending, Outcome }
 import ./spans { Span }
 import ./state { State }
 import ./trajectory { Trajectory, Waypoint, mismatch_before }
+
+// Text is gathered until there's this much, so that short slices don't each cost a write.
+const write_bytes = 64 << 10
 
 pub data Report {
   outcome: Outcome,
@@ -43,6 +47,12 @@ fn join_before(path: Trajectory, index: Int) -> Join {
   Join { at: path.slices[index].request.span.from, mismatch: mismatch_before(path.slices, index) }
 }
 
+fn settled_until(path: Trajectory) -> Int {
+  if path.settled == 0 { 0 } else { path.slices[path.settled - 1].request.span.to }
+}
+
+// The whole report, which says what `print` has to show. A run never makes it, since it has a copy
+// of every waypoint.
 pub fn of(path: Trajectory, ending: Ending) -> Report {
   proved require (ending.outcome == :settled) == path.is_settled()
   claim result.outcome == ending.outcome and result.rounds == ending.rounds
@@ -103,12 +113,82 @@ pub fn of(path: Trajectory, ending: Ending) -> Report {
   Report {
     outcome: ending.outcome,
     rounds: ending.rounds,
-    settled_until: if path.settled == 0 {
-      0
-    } else {
-      path.slices[path.settled - 1].request.span.to
-    },
+    settled_until: settled_until(path),
     joins: List.filled_by(count - 1, index => join_before(path, index + 1)),
     path: List.filled_by(count, index => leg(path, index)),
   }
+}
+
+// An item of one of the report's lists, with what separates it from the text before it.
+fn item_text<T: Json>(index: Int, item: T) -> Text {
+  lines = json.pretty(json.encode(item)).replace("\n", "\n    ")
+  if index == 0 { "\n    {lines}" } else { ",\n    {lines}" }
+}
+
+fn heading(outcome: Outcome, rounds: Int, until: Int) -> Text {
+  """
+    \{
+      "outcome": "{outcome.name}",
+      "rounds": {rounds},
+      "settled_until": {until},
+      "joins": [
+    """
+}
+
+// The report's indented JSON is cut into a heading, each join, the text between the two lists, each
+// leg, and an end.
+fn piece_count(path: Trajectory) -> Int { 2 * path.slices.size + 2 }
+
+fn piece(path: Trajectory, ending: Ending, index: Int) -> Text {
+  count = path.slices.size
+  if index <= 0 {
+    heading(ending.outcome, ending.rounds, settled_until(path))
+  } else if index < count {
+    item_text(index - 1, join_before(path, index))
+  } else if index == count {
+    if count == 1 { "],\n  \"path\": [" } else { "\n  ],\n  \"path\": [" }
+  } else if index <= 2 * count {
+    item_text(index - count - 1, leg(path, index - count - 1))
+  } else {
+    "\n  ]\n}\n"
+  }
+}
+
+// The pieces show all of the report, in order.
+pub proof fn pieces_show_the_report(path: Trajectory, ending: Ending, index: Int) {
+  require (ending.outcome == :settled) == path.is_settled() and 0 <= index < path.slices.size
+
+  spec whole = of(path, ending)
+  claim piece_count(path) == whole.joins.size + whole.path.size + 3
+  claim piece(path, ending, 0) == heading(whole.outcome, whole.rounds, whole.settled_until)
+  claim if index < whole.joins.size {
+    piece(path, ending, 1 + index) == item_text(index, whole.joins[index])
+  }
+
+  claim piece(path, ending, whole.joins.size + 2 + index) == item_text(index, whole.path[index])
+}
+
+pub spec fn text(path: Trajectory, ending: Ending) -> [u8] {
+  first_pieces(path, ending, piece_count(path))
+}
+
+spec fn first_pieces(path: Trajectory, ending: Ending, count: Int) -> [u8] {
+  range_list(0, count).flat_map(index => piece(path, ending, index).bytes)
+}
+
+// Prints the report, and makes the text of only one slice at a time.
+pub fn print(path: Trajectory, ending: Ending) {
+  proved require (ending.outcome == :settled) == path.is_settled()
+  claim if succeeds { io.printed() == text(path, ending) }
+  claim fails == io.write_stdout failed _
+
+  var unwritten = List<u8>()
+  for index in 0..piece_count(path) {
+    invariant io.printed() is some(out) and out + unwritten == first_pieces(path, ending, index)
+
+    if unwritten.size >= write_bytes { io.write_stdout(replace(edit unwritten, [])) }
+    unwritten.extend(piece(path, ending, index))
+  }
+
+  io.write_stdout(unwritten)
 }
