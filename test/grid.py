@@ -111,6 +111,14 @@ for fields in [{"gravity": GRAVITY}, {}]:
         rounds=2,
     )
 
+# Such a flight gets a warning, since the calculator may not take the short step.
+done = run(duration=239, slices=3, grid=60, gravity={"mu": 0, "step": 239})
+expect_report(done, [leg(0, 60, 1, 61), leg(60, 120, 61, 121), leg(120, 239, 121, 240)])
+assert done.stderr.splitlines() == [
+    "duration isn't a multiple of grid, so the last step is only 59 of 60 seconds",
+    "round 1: 3 of 3 slices are settled",
+], done.stderr
+
 for duration, slices, grid, reason in [
     (90, 4, 30, "there are more slices than steps"),
     (119, 4, 30, "there are more slices than steps"),
