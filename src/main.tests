@@ -268,6 +268,37 @@ test "a flight that's missing or wrong is refused" with scenarios {
   })
 }
 
+type Few = Int where 1 <= it <= 60
+
+test "a flight is warned of a short step exactly when it has one, once and before anything else" (
+  grid: Few,
+  more_seconds: u8,
+  has_rough_calculator: Bool,
+) with scenarios {
+  duration = 2 * grid + more_seconds
+  var last_step = duration
+  while last_step > grid { last_step -= grid }
+
+  with_flight(json.encode(Flight { ..coasting(), duration, slices: 2, grid }), () => {
+    // Whichever calculator starts first fails at once, which leaves a line in the log.
+    rough = if has_rough_calculator {
+      "--rough engine --rough-arg --crash-at --rough-arg 0"
+    } else {
+      ""
+    }
+
+    log = run_command("flight.json -c engine --attempts 1 {rough} -- --crash-at 0").stderr
+    if last_step == grid {
+      expect not log.contains("grid")
+    } else {
+      expect log.count("multiple of grid") == 1
+      expect log.starts_with(
+        "duration isn't a multiple of grid, so the last step is only {last_step} of {grid} seconds\n"
+      )
+    }
+  })
+}
+
 test "a flight whose rough pass breaks down is refused" with scenarios {
   with_flight(faint_mass_json.replace(`"x": 1`, `"x": -12`), () => {
     expect run_command("flight.json -c engine") == CommandResult {
@@ -367,8 +398,6 @@ fn expect_printed_in_pieces(slices: Int, seconds_each: Int, fails_from: u16?) {
     expect pieces.all(piece => piece.size <= 70_000 + 400 * seconds_each)
   }
 }
-
-type Few = Int where 1 <= it <= 60
 
 test "any report is printed whole, and a few slices at a time" (
   slices: Few,
