@@ -1,10 +1,7 @@
 # Notes
 
 ## Open questions about the spec
-- What if a flight isn't a whole number of `grid` steps? Its slices can't then all be whole steps
-  and still cover every second (rule 1). It's accepted, and the last slice also takes the seconds
-  that are left over, so it may be longer than the one before it. 610 seconds in 4 slices, with a
-  `grid` of 60, has its joins at 180, 360 and 480, and ends at 610. Should it be refused instead?
+None.
 
 ## Rules that must always hold
 1. Every whole second of my flight is in exactly one slice.
@@ -43,7 +40,8 @@
   later slice, holds up the whole run.
 - -0 is the same starting state as 0, since some JSON writers drop the sign.
 - Slices differ in length by at most one step of the `grid`, which is a second by default. Those
-  with more whole steps come first.
+  with more whole steps come first. The last slice's leftover seconds may make it longer than the one
+  before it: 610 seconds in 4 slices, with a `grid` of 60, has its joins at 180, 360 and 480.
 - A flight has at least one whole step for each slice, or it's refused with `there are more slices
   than steps`. If it's short of seconds too, the message is `there are more slices than seconds`.
 - There's no upper limit on a flight's seconds or slices, so a huge number of slices can use up the

@@ -51,9 +51,13 @@ of its 71 five-minute states. With `"grid": 10` it has them all.
 
 Every join is then at a multiple of `grid`, in the rough pass too. The flight's whole steps are
 shared evenly among the slices, and the earliest get one extra where they don't divide. A flight
-with fewer whole steps than slices is refused. If `duration` isn't a multiple of `grid`, the last
-slice also takes the seconds that are left over, so your calculator has to end it with a short step.
-Waypoints and the `step` in `gravity` needn't agree with the grid.
+with fewer whole steps than slices is refused. Waypoints and the `step` in `gravity` needn't agree
+with the grid.
+
+If `duration` isn't a multiple of `grid`, the last slice also takes the seconds that are left over,
+so your calculator has to end it with a short step. The run begins with a warning of that, since
+**the program can't tell whether the short step was taken.** If your calculator skips it, an earlier
+state is reported as the flight's end.
 
 ## The calculator
 It's started once for each slice, and reads a request on its standard input:
@@ -171,6 +175,7 @@ slice has a result, and each answer still fits its slice when it's recorded.
 
 Only tested:
 - That a valid flight is accepted, and a bad one is refused.
+- That a flight gets one warning if its last step is short, and otherwise none.
 - The arithmetic of a rough step and of the correction, and how fast it converges.
 - That each calculator is the program that was named for it, with its own arguments.
 - That the rough calculator is asked about every start that has moved, once and in order, and what

@@ -87,8 +87,18 @@ fn end_by(signal: SignalKind) {
   if signal == :xcpu and program.signal_own_process(signal) { _ = tasks.sleep(1s) }
 }
 
+// Nothing in an answer shows whether the calculator took a short last step, or skipped it.
+fn warn_of_short_step(plan: Flight) {
+  seconds = plan.duration % plan.grid
+  if seconds == 0 { return }
+  Log.line(
+    "duration isn't a multiple of grid, so the last step is only {seconds} of {plan.grid} seconds"
+  )
+}
+
 // Computes a flight and prints its report. Returns the exit code.
 fn compute(plan: Flight, limits: Limits) -> u8 {
+  warn_of_short_step(plan)
   var path = trajectory.rough_pass(plan, limits.attempts) catch e {
     // Nothing has settled yet, so a run that's stopped here has no report.
     if stopping.is_requested() { return exit_code(:interrupted) }
