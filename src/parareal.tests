@@ -180,6 +180,22 @@ test "a flight of over six years settles in two rounds" with Calculator = Creepi
   expect path.settled_end() == on_line(3.0)
 }
 
+test "slices that fail at once don't wait for each other's pauses" with Calculator = Creeping {} {
+  var path = resting(200, 1)
+  Calculator.calculate.answer_next(:answered(Answer {
+    request: path.slices[0].request,
+    end: on_line(2.0),
+  }))
+
+  for _ in 0..3 * 199 {
+    Calculator.calculate.answer_next(:failed("it hit the ground"))
+  }
+
+  began = Clock.monotonic()
+  _ = solve(edit path, Limits { jobs: 4, attempts: 3, max_rounds: 1 })
+  expect path.settled == 1 and Clock.monotonic() - began < 3s
+}
+
 type Doublings = Int where 0 <= it <= 50
 
 test "a run that nothing stops settles, whatever its size" (
