@@ -22,6 +22,8 @@ None.
 13. Every join is at a multiple of my grid, counted from the start of the flight.
 14. An accepted flight has exactly as many slices as I asked for.
 15. Printing my report never needs memory for all of its slices' text at once.
+16. No more calculators run at once than `--jobs`, and only the first unsettled slice may keep
+    others waiting while it pauses.
 
 ## Other rules that a user would notice
 - A slice's join is at its start: the gap between its starting state and the accurate end of the
@@ -58,14 +60,16 @@ None.
   `"Infinity"`.
 - The report is the same for any number of jobs, if every attempt gives the same answer.
 - Once the first unsettled slice has used up its attempts, the other calls are dropped. Which of the
-  later slices have results then depends on the number of jobs, but the settled part doesn't.
+  later slices have results then depends on how far the other jobs had got, so on `--jobs`,
+  `--attempts` and timing, but the settled part doesn't.
 - A slice whose start didn't change keeps its result and its rough end, and isn't sent again.
 - The rough calculator is asked about a slice that has moved even if it has no old rough end. That
   isn't a wasted call, even if the answer is never used.
 - Each running attempt's output is held in memory, so together they can take `--jobs` times
   `--max-answer-bytes`. One that finds no memory left fails with `there's no memory left for its
   answer`, after a trace on standard error, and the run goes on.
-- The pause between attempts starts at up to half a second, and doubles up to 10 seconds.
+- The pause between attempts starts at up to half a second, and doubles up to 10 seconds. A later
+  slice then waits for a free job, and goes before the slices that haven't been tried.
 - A calculator that's stopped, for its answer's size or any other reason, is sent SIGTERM along with
   its processes, and what's left of them is killed a second later.
 - The processes that a calculator starts get 5 seconds to end after it exits, which count toward

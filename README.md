@@ -76,7 +76,8 @@ At the first byte too many, the calculator and its processes are stopped, nothin
 used, and the attempt has failed.
 
 A failure on a later slice doesn't end the run, since its start may only be a poor guess. The run
-stops when the first unsettled slice has used up its attempts.
+stops when the first unsettled slice has used up its attempts. While a later slice pauses between
+attempts, other slices run in its place. The first unsettled one keeps its job while it pauses.
 
 ## The rough calculator
 It gets the same requests, and its answers are checked in the same way, but only their `end` is
@@ -182,7 +183,8 @@ Only tested:
   follows when it uses up its attempts.
 - That the answers for later slices all get recorded, and that their calls are dropped once the
   first unsettled slice has failed.
-- `--jobs`, `--attempts`, `--timeout`, their defaults and the pauses between attempts.
+- `--jobs`, `--attempts`, `--timeout`, their defaults and the pauses between attempts. That no
+  slice waits while a job is free, and that the first unsettled one is never retried late.
 - That each of the six signals stops the run and both calculators, even in the middle of the first
   pass or a correction. That it doesn't cut short a report that's being written.
 - `--max-answer-bytes` and its default: that every byte counts, that an answer which fits is used,

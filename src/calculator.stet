@@ -6,6 +6,9 @@ import ./spans { Positive, Span }
 import ./state { State }
 import ./trajectory { Answer, Request }
 
+const first_pause = 500ms
+const longest_pause = 10s
+
 pub port Calculator {
   calculate(request: Request) within forever -> answered(Answer) | failed(Text)
 }
@@ -59,7 +62,7 @@ fn first_answer(
   attempts: Positive,
   attempt: fn() -> Answer fails Problem,
 ) -> Answer? {
-  var pauses = backoff.Backoff.new(max_attempts: attempts, first_delay: 500ms)
+  var pauses = backoff.Backoff.new(attempts, first_pause, longest_pause)
   loop {
     answer = attempt() catch problem {
       if tasks.is_canceled() { return none }
@@ -69,6 +72,15 @@ fn first_answer(
 
     return answer
   }
+}
+
+// The pause that `ask` makes after this many failures, for a caller that makes one attempt at a
+// time.
+pub fn pause_after(failures: Positive) -> Duration {
+  backoff.with_jitter(
+    backoff.delay_after(failures, first_pause, longest_pause),
+    Random.below(1 << 32),
+  )
 }
 
 pub fn ask(request: Request, attempts: Positive) -> Answer? {

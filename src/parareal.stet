@@ -1,10 +1,11 @@
 // Refines the slices in parallel and corrects their starts, round after round.
 import tasks
-import ./calculator
+import ./calculator { Calculator }
 import ./correction
 import ./spans { Positive }
 import ./stopping
-import ./trajectory { Trajectory, keeps_settled_part, next_starts_exactly }
+import ./trajectory { Answer, Request, Trajectory, keeps_settled_part, next_starts_exactly }
+import ./turns { Line, Turn, Turns }
 
 pub data Limits {
   jobs: Positive,          // how many slices the calculator may work on at once
@@ -16,11 +17,73 @@ pub type Outcome = settled | round_limit | calculator_failed | interrupted
 
 pub data Ending { outcome: Outcome, rounds: Int }
 
-// The calculator was asked for the first unsettled slice, from its present start, and gave no
-// result.
-spec fn went_unanswered(path: Trajectory) -> Bool {
+// A result, and the index of the slice that it's for.
+data Reply { index: Int, answer: Answer }
+
+// What one job got done in a round. Only the first job works on the first unsettled slice.
+data Work { first: Answer? = none, later: List<Reply> = [] }
+
+// The calculator was asked for the first unsettled slice, from its present start and with all of
+// its attempts, and gave no result.
+spec fn went_unanswered(path: Trajectory, attempts: Positive) -> Bool {
   path.settled < path.slices.size
-    and calculator.ask(path.slices[path.settled].request) returned none
+    and calculator.ask(path.slices[path.settled].request, attempts) returned none
+}
+
+spec fn was_given(answer: Answer) -> Bool {
+  any calculator.ask(_, _) returned some(given) { identical(given, answer) }
+}
+
+// Makes one attempt at a later slice.
+fn take_turn(request: Request, turn: Turn, attempts: Positive) -> Answer? {
+  // A slice that fails gets another turn until it has had all of its attempts.
+  claim (Turns.put_back called) == (result is none and turn.attempt < attempts)
+  claim before Turns.put_back(next, _) {
+    next.index == turn.index and next.attempt == turn.attempt + Calculator.calculate.calls.size
+  }
+
+  answer = calculator.ask(request, 1)
+  if answer is none and turn.attempt < attempts {
+    until = Clock.monotonic() + calculator.pause_after(turn.attempt)
+    Turns.put_back(Turn { ..turn, attempt: turn.attempt + 1 }, until)
+  }
+
+  answer
+}
+
+// Works on whichever later slice has its turn. It may end once the line is empty, since a job that
+// puts a slice back is then free to take it again.
+fn take_turns(path: Trajectory, attempts: Positive) -> List<Reply> {
+  claim every reply in result { was_given(reply.answer) }
+
+  var replies = List<Reply>()
+  while not tasks.is_canceled() {
+    match Turns.next(Clock.monotonic()) {
+      :ready(turn) => {
+        slice = path.slices.get(turn.index) else panic("only slices get turns")
+        answer = take_turn(slice.request, turn, attempts) else continue
+        replies.push(Reply { index: turn.index, answer })
+      }
+      :wait(time) => _ = tasks.sleep(time)
+      :done => break
+    }
+  }
+
+  replies
+}
+
+// The first unsettled slice keeps its job while it pauses, so that nothing can delay its attempts.
+fn first_job(path: Trajectory, attempts: Positive) -> Work {
+  require path.settled < path.slices.size
+
+  first = calculator.ask(path.slices[path.settled].request, attempts) else {
+    // A later slice may fail just because its start is a poor guess, and the next round mends
+    // that. But this one's start is final, and nothing can settle without it.
+    tasks.cancel_siblings()
+    return Work {}
+  }
+
+  Work { first, later: take_turns(path, attempts) }
 }
 
 // Sends each slice that has no result to the calculator. Results are recorded only once all the
@@ -30,52 +93,54 @@ fn refine(edit path: Trajectory, limits: Limits) {
   claim keeps_settled_part(old path, path)
 
   // Another slice settles, unless the calculator gave no result for the first unsettled one.
-  claim path.settled > old path.settled or went_unanswered(path)
+  claim path.settled > old path.settled or went_unanswered(path, limits.attempts)
 
   // It sets no deadline, and cancels only the calls that it starts.
-  claim never uses tasks except [tasks.map, tasks.cancel_siblings, calculator.ask]
+  claim never uses tasks except [
+    tasks.map_index,
+    tasks.cancel_siblings,
+    tasks.sleep,
+    tasks.is_canceled,
+    calculator.ask,
+  ]
 
   indexes = List.filled_by(path.slices.size, index => index)
-  waiting = indexes.filter(index => path.slices[index].answer is none)
+  waiting = indexes.filter(index => index > path.settled and path.slices[index].answer is none)
+  jobs = with Turns = Line.new(waiting) {
+    tasks.map_index(min(limits.jobs, 1 + waiting.size), job => {
+      if job == 0 { return first_job(path, limits.attempts) }
+      Work { later: take_turns(path, limits.attempts) }
+    })
+  }
 
-  // The first unsettled slice is among those that are sent.
-  prove indexes[path.settled] == path.settled
-  prove path.slices[path.settled].answer is none
-  spec first = waiting.find(path.settled) else 0
+  prove every work in jobs {
+    (if work.first is some(answer) { was_given(answer) })
+      and every reply in work.later { was_given(reply.answer) }
+  }
 
-  answers = tasks.map(waiting, max_tasks: limits.jobs, index => {
-    answer = calculator.ask(path.slices[index].request, limits.attempts)
+  prove jobs[0].first is not none or went_unanswered(path, limits.attempts)
+  if jobs[0].first is some(answer) { record(edit path, path.settled, answer) }
+  spec after_first = path
+  for work in jobs {
+    invariant keeps_starts_and_settled_part(after_first, path)
 
-    // A later slice may fail just because its start is a poor guess, and the next round mends
-    // that. But this one's start is final, and nothing can settle without it.
-    if answer is none and index == path.settled { tasks.cancel_siblings() }
-    answer
-  })
+    for reply in work.later {
+      invariant keeps_starts_and_settled_part(after_first, path)
 
-  // Without this, `solve` needs a long search to show where each recorded result came from.
-  prove every answer in answers {
-    if answer is some(kept) {
-      any calculator.ask(_, _) returned some(given) { identical(given, kept) }
+      record(edit path, reply.index, reply.answer)
     }
   }
+}
 
-  // If it has no result here, the calculator gave none. Otherwise the loop below settles it.
-  prove 0 <= first < waiting.size and waiting[first] == path.settled
-  prove every at, answer in answers {
-    answer is not none or calculator.ask(path.slices[waiting[at]].request) returned none
+spec fn keeps_starts_and_settled_part(before: Trajectory, after: Trajectory) -> Bool {
+  keeps_settled_part(before, after) and every index, slice in before.slices {
+    identical(after.slices[index].request, slice.request)
   }
+}
 
-  prove answers[first] is not none or went_unanswered(path)
-  for at, index in waiting {
-    invariant keeps_settled_part(old path, path)
-    invariant if at > first and answers[first] is not none { path.settled > old path.settled }
-    invariant identical(
-      path.slices[old path.settled].request,
-      old path.slices[path.settled].request,
-    )
-
-    answer = answers[at] else continue
-    if not path.record(index, answer) { panic("no slice moves during a round") }
+inline fn record(edit path: Trajectory, index: Int, take answer: Answer) {
+  if not (0 <= index < path.slices.size and path.record(index, answer)) {
+    panic("no slice moves during a round")
   }
 }
 
@@ -90,22 +155,20 @@ pub fn solve(edit path: Trajectory, limits: Limits) -> Ending {
   claim if limits.max_rounds is some(most) { result.rounds <= most }
 
   // Each result that it records is one that the calculator gave.
-  claim before Trajectory.record(_, _, answer) {
-    any calculator.ask(_, _) returned some(given) { identical(given, answer) }
-  }
+  claim before Trajectory.record(_, _, answer) { was_given(answer) }
 
   // It only blames the round limit or the calculator if that is what stopped it.
   claim if result.outcome == :round_limit { limits.max_rounds == result.rounds }
-  claim if result.outcome == :calculator_failed { went_unanswered(path) }
+  claim if result.outcome == :calculator_failed { went_unanswered(path, limits.attempts) }
 
   // It's only interrupted if a stop was requested, and it can't bring that about itself.
   claim if result.outcome == :interrupted { last stopping.is_requested returned true }
   claim never uses tasks except [stopping.is_requested, correction.correct, refine]
 
   // Nor does it give up by cutting a slice's attempts, or by a panic, even in a correction.
-  claim before calculator.ask(_, attempts) { attempts == limits.attempts }
+  claim before take_turns(_, attempts) { attempts == limits.attempts }
   claim before calculator.ask_rough(_, attempts) { attempts == limits.attempts }
-  claim never panics except [refine]
+  claim never panics except [take_turns, record]
 
   var rounds = 0
   loop {
