@@ -12,6 +12,8 @@ read -r request
 from=${request#*'"from":'}; from=${from%%,*}
 to=${request#*'"to":'}; to=${to%%\}*}
 state() { printf '{"position":{"x":%s,"y":0,"z":0},"velocity":{"x":1,"y":0,"z":0}}' "$1"; }
+way() { printf '{"at":%s,"state":%s}' "$1" "$(state $(($2 + 1)))"; }
+respell() { request=$(printf '{"span":{"from":%s,"to":%s},"start":%s' $1 $2 "${request#*start?:}"); }
 """
 AFTER = r"""
 printf '{"request":%s,"end":%s,"waypoints":[%s]}\n' "$request" "$(state $((to + 1)))" "$points"
@@ -22,7 +24,7 @@ def state(second):
     return {"position": {"x": second + 1, "y": 0, "z": 0}, "velocity": {"x": 1, "y": 0, "z": 0}}
 
 
-def run(duration, slices, calculator, *options):
+def run(duration, slices, calculator, *options, rough=None):
     flight = {
         "start": state(0),
         "duration": duration,
@@ -32,11 +34,14 @@ def run(duration, slices, calculator, *options):
     }
     pathlib.Path("flight.json").write_text(json.dumps(flight))
     pathlib.Path("calc.sh").write_text(BEFORE + calculator + AFTER)
+    if rough:
+        pathlib.Path("rough.sh").write_text(BEFORE + rough + AFTER)
+        options += ("--rough", "sh", "--rough-arg", "rough.sh")
     command = [os.environ["PROGRAM"], "flight.json", *options, "-c", "sh", "--", "calc.sh"]
     return subprocess.run(command, capture_output=True, text=True)
 
 
-def expect_report(done, rounds, settled_until):
+def expect_report(done, rounds, settled_until, times=()):
     """Checks the exit code and every byte of a report in which only settled slices have results."""
     flight = json.loads(pathlib.Path("flight.json").read_text())
     duration = flight["duration"]
@@ -54,7 +59,7 @@ def expect_report(done, rounds, settled_until):
                 "span": {"from": at, "to": at + length},
                 "settled": at < settled_until,
                 "start": state(at),
-                "waypoints": [],
+                "waypoints": [{"at": t, "state": state(t)} for t in times if at < t < at + length],
                 "end": state(at + length) if at < settled_until else None,
             }
             for at in range(0, duration, length)
@@ -81,3 +86,30 @@ third_time_lucky = """
     [ ! -e overlapped ] || exit 2
     [ "$from" = 0 ] || [ "$(wc -l < "tries$from")" -eq 3 ] || exit 1"""
 expect_report(run(120, 20, third_time_lucky, "--jobs", "1"), rounds=1, settled_until=120)
+
+# A whole second may be written in any way, by either calculator.
+spelled = """
+    if [ "$from" = 0 ]; then
+      respell 0e0 6.0E5
+      points="$(way 50e-1 5),$(way 6.000000000000000000000000 6),$(way 0.7E+01 7)"
+    else
+      respell 6e+05 1.2e+06
+      points=$(way 1.08e+06 1080000)
+    fi"""
+done = run(1200000, 2, spelled, "--attempts", "1", rough="respell 0.0E+00 0.6e6")
+expect_report(done, rounds=1, settled_until=1200000, times=[5, 6, 7, 1080000])
+
+# It's never rounded.
+inexact = """
+    case $from in
+      0) at=3e0;; 6) at=0.70000000000000000001e1;; 12) at=1.35e1;; *) at=1e999999999;;
+    esac
+    points=$(way $at $((from + 3)))"""
+done = run(24, 4, inexact, "--attempts", "1", "--jobs", "1")
+expect_report(done, rounds=2, settled_until=6, times=[3])
+assert done.stderr.count("must be a whole number\n") == 3, done.stderr
+
+# A time that has lost a digit is another time.
+done = run(1234572, 2, "respell $(printf '%g %g' $from $to)", "--attempts", "1")
+expect_report(done, rounds=2, settled_until=617286)
+assert "its answer is for another span or another starting state" in done.stderr, done.stderr
