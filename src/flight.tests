@@ -47,7 +47,7 @@ test "a grid is kept, with or without a rough calculator" {
 }
 
 test "a grid has to be a whole number from 1 up" {
-  grid = each("null", "0", "-1", "1.5", "2.0", `"2"`, "true", "[]", "9223372036854775808")
+  grid = each("null", "0", "-1", "1.5", "2.0", "2e0", `"2"`, "true", "[]", "9223372036854775808")
   expect refusal(`"slices"`, "\"grid\": {grid}, \"slices\"").starts_with(`"grid": `)
 }
 

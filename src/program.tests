@@ -123,3 +123,87 @@ test "waypoints that would repeat a second or go back in time are refused" {
     "its answer can't be read: the waypoints have to be in order, between the span's ends"
   )
 }
+
+type TimeField = from | at | to
+
+// Has each calculator answer with one time written this way, and the others as far apart as they
+// can be. Returns the time that both read, or why both refused it.
+fn time_read(field: TimeField, written: Str) -> Text {
+  from = if field is :from { written } else { "0" }
+  to = if field is :to { written } else { "9223372036854775807" }
+  points = if field is :at { "\{\"at\":{written},\"state\":{end_json}}" } else { "" }
+  output = answer_json.replace(`"from":3,"to":6`, "\"from\":{from},\"to\":{to}")
+  reply = reply_from(printing(output.replace(`"steps":30`, "\"waypoints\":[{points}]")))
+  rough = with RoughCalculator = Rough { program: Program { command: "calc" } } {
+    RoughCalculator.estimate(request())
+  }
+
+  if reply is :failed(reason) {
+    expect rough == :failed(reason)
+    return reason.cut_text("{field}\": ").1 else reason
+  }
+
+  :answered(answer) = reply else panic("a program answers or fails")
+  expect rough == :answered(answer)
+  match field {
+    :from => "{answer.request.span.from}"
+    :at => "{answer.waypoints[0].at}"
+    :to => "{answer.request.span.to}"
+  }
+}
+
+type Mark = lower | upper_with_sign
+
+// One of the ways to write a number: with more zeros at its end, and with its point moved.
+data Spelling { zeros: u8, exponent: i8?, mark: Mark }
+
+fn Spelling.of(self, whole: Positive, fraction: Str) -> Text {
+  exponent = Int(@exponent else 0)
+  padding = "0".repeat(exponent.abs())
+  digits = "{padding}{whole}{fraction}{padding}"
+  point = padding.size + "{whole}".size - exponent
+  var written: Text = digits[min(digits.skip(0, "0"), point - 1)..point]
+  after_point = digits[point..] + "0".repeat(@zeros)
+  if not after_point.is_empty() { written.add(".{after_point}") }
+  if @exponent is none { return written }
+  match @mark {
+    :lower => "{written}e{exponent}"
+    :upper_with_sign =>
+      "{written}E{if exponent < 0 { "-" } else { "+" }}{exponent.abs().zero_pad(3)}"
+  }
+}
+
+type Second = Int where 1 <= it < 9223372036854775807
+
+test "a time is judged by its exact value, however it's written" (
+  field: TimeField,
+  second: Second,
+  spelling: Spelling,
+  places: u8,
+) {
+  expect time_read(field, spelling.of(second, "")) == "{second}"
+  expect time_read(field, spelling.of(second, "0".repeat(places) + "1")) == "must be a whole number"
+}
+
+test "so is one at the extremes, and what isn't a number is no time" {
+  (written, expected) = each(
+    ("-0.0e5", "0"),
+    ("0e999999999999999999999", "0"),
+    ("50e-1", "5"),
+    ("9007199254740993.0", "9007199254740993"),
+    (`"9007199254740993"`, "9007199254740993"),
+    ("9.223372036854775806e18", "9223372036854775806"),
+    ("9223372036854775808", "is out of range"),
+    ("1e999999999", "is out of range"),
+    ("-1e999999999", "is out of range"),
+    ("1e18446744073709551617", "is out of range"),
+    ("1e-999999999", "must be a whole number"),
+    ("1.25e1", "must be a whole number"),
+    ("5.0000000000000000001", "must be a whole number"),
+    (`"5"`, "must be a whole number"),
+    (`"5.0000000000000000000"`, "must be a whole number"),
+    ("true", "must be a whole number"),
+    ("null", "is null"),
+  )
+  expect time_read(:from, written) == expected
+}
