@@ -24,6 +24,7 @@ None.
 15. Printing my report never needs memory for all of its slices' text at once.
 16. No more calculators run at once than `--jobs`, and only the first unsettled slice may keep
     others waiting while it pauses.
+17. A time in an answer is judged by its exact value, however it's written.
 
 ## Other rules that a user would notice
 - A slice's join is at its start: the gap between its starting state and the accurate end of the
@@ -49,7 +50,9 @@ None.
 - There's no upper limit on a flight's seconds or slices, so a huge number of slices can use up the
   memory, at about 1 KB each.
 - A flight file with an unknown field is refused. An answer with one is accepted.
-- A flight's whole numbers can't be written with a point, and an answer's `waypoints` can't be null.
+- A flight's whole numbers can't be written with a point or an exponent, and an answer's `waypoints`
+  can't be null.
+- A time in an answer that's above 2^63 - 1 fails its attempt with `is out of range`.
 - Every operand after the flight goes to the calculator, even with no `--` before it.
 - With more jobs than the limit on open files allows, the extra attempts fail, and the run takes
   more rounds.

@@ -71,6 +71,10 @@ It writes an answer on its standard output, and exits with 0:
 `request` repeats what it computed from, with all of its digits, or the answer is refused.
 `waypoints` is optional. Their times are whole seconds, in order, strictly between `from` and `to`.
 
+An answer's `at`, `from` and `to` may be any JSON spelling of a whole number, such as `12.0` or
+`1.2e1`, and are never rounded. **A time is taken as written, so it needs all of its digits.** `%g`
+writes 1234572 as `1.23457e+06`, and a waypoint with that time is reported at 1234570.
+
 Every byte of one attempt's standard output counts toward `--max-answer-bytes`, even white space.
 At the first byte too many, the calculator and its processes are stopped, nothing that it wrote is
 used, and the attempt has failed.
@@ -177,6 +181,7 @@ slice has a result, and each answer still fits its slice when it's recorded.
 Only tested:
 - That a valid flight is accepted, and a bad one is refused.
 - That a flight gets one warning if its last step is short, and otherwise none.
+- That a time in an answer is read as its exact value, or refused.
 - The arithmetic of a rough step and of the correction, and how fast it converges.
 - That each calculator is the program that was named for it, with its own arguments.
 - That the rough calculator is asked about every start that has moved, once and in order, and what

@@ -1,11 +1,12 @@
 // Divides a flight's time among its slices.
 import json { Json }
+import ./times { Time }
 
 pub type Positive = Int where it >= 1
 
 // The whole seconds from `from` up to `to`, counted from the start of the flight. The second that
 // begins at `to` belongs to the next span.
-pub data Span { from: Int, to: Int } where 0 <= from < to
+pub data Span { from: Time, to: Time } where 0 <= from < to
 
 pub Span is Json
 

@@ -7,12 +7,13 @@ import ./gravity { Gravity }
 import ./joins { Mismatch, Tolerance }
 import ./spans { Positive, Span, is_tiling }
 import ./state { State }
+import ./times { Time }
 
 // What a calculator is asked for: the path over this span, from this state.
 pub data Request { span: Span, start: State }
 
 // A state between a slice's start and its end. `at` counts from the start of the flight.
-pub data Waypoint { at: Int, state: State }
+pub data Waypoint { at: Time, state: State }
 
 // An accurate result, which keeps the request that it was computed from.
 pub data Answer { request: Request, end: State, waypoints: List<Waypoint> = [] }
