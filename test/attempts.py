@@ -113,3 +113,12 @@ assert done.stderr.count("must be a whole number\n") == 3, done.stderr
 done = run(1234572, 2, "respell $(printf '%g %g' $from $to)", "--attempts", "1")
 expect_report(done, rounds=2, settled_until=617286)
 assert "its answer is for another span or another starting state" in done.stderr, done.stderr
+
+# The reason for a failure that ends the run is shown, though a stack trace follows it.
+TRACE = r"""printf '%s\n' "can't open de440.bsp" "  at Main.main(line 9)" >&2"""
+done = run(36, 6, f'[ "$from" != 0 ] || {{ {TRACE}; exit 1; }}; sleep 30', "--jobs", "2")
+expect_report(done, rounds=1, settled_until=0)
+assert done.stderr.count("can't open de440.bsp") == 1, done.stderr
+
+done = run(18, 3, "", "--attempts", "1", rough=f'[ "$from" = 0 ] || {{ {TRACE}; exit 1; }}')
+assert (done.returncode, done.stdout) == (2, "") and "can't open de440.bsp" in done.stderr, done
