@@ -366,6 +366,55 @@ test "--rough-arg needs --rough, and so does a flight with no gravity" with scen
   })
 }
 
+// Where a calculator fails, which `broken` does on every slice that starts at or after a second.
+table Stage        | options: Str                                   | ends_the_run: Bool {
+  first_slice      | "-c broken -- 0"                               | true
+  later_slice      | "-c broken -- 6"                               | true
+  past_round_limit | "-c broken --max-rounds 1 -- 6"                | false
+  first_pass       | "-c broken --rough broken --rough-arg 3 -- 12" | true
+  correction       | "-c engine --rough broken --rough-arg 12"      | false
+}
+
+// Coasts at a speed of 2, and fails at any other. Each line of its errors ends with its slice and
+// the time, which tell the attempts apart.
+fn broken(line_lengths: [u8]) -> u8 {
+  [second] = Env.args() else return engine()
+  request = json.decode<Request>(io.read_stdin()) catch e { return io.report(2, "{e}") }
+  if request.span.from < (second.to_int() else 0) and request.start.velocity.x == 2.0 {
+    Console.print(json.encode(Answer { request, end: on_line(F64(1 + 2 * request.span.to), 2.0) }))
+    return 0
+  }
+
+  mark = "slice {request.span.from} at {Clock.now()}"
+  for length in line_lengths { io.print_error("{"#".repeat(length)}<{mark}>") }
+  1
+}
+
+test "all that's kept of the errors is shown once, for just the attempt that ends the run" (
+  stage: Stage,
+  earlier: List<u8>,
+  repeats: Few,
+) with scenarios {
+  lengths = earlier.flat_map(length => List.filled(1 + repeats / 10, length)) + [0]
+  scenarios.run(
+    main,
+    autostart: false,
+    files: [("flight.json", coasting_json)],
+    other_programs: _ => broken(lengths),
+    () => {
+      log = run_command("flight.json -j 1 {stage.options}").stderr.lines()
+      summaries = log.filter(line => line.contains("failed on seconds"))
+      shown = log.filter(line => line.ends_with(">") and not summaries.has(line))
+      expect summaries.size >= 3 and summaries.all(line => line.contains("code 1: <slice "))
+
+      last_line = summaries[summaries.size - 1].cut_text("code 1: ").1 else ""
+      written = lengths.map(length => "{"#".repeat(length)}{last_line}\n").join("")
+      kept = if stage.ends_the_run { written.last_bytes(4096) } else { "" }
+      expect shown.map(line => line.trim()).join("\n") == kept.trim()
+    },
+  )
+}
+
 // Coasts with a waypoint each second, and fails on every slice that starts at `fails_from` or
 // later.
 data Detailed { fails_from: u16? }
