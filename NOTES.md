@@ -79,6 +79,8 @@ None.
   `--timeout`. If one is still running then, it's killed, and the attempt has failed.
 - Of a calculator's standard error, only the last 4 KB are kept. The last line of that is shown if
   it exits with an error or crashes, but not if it times out or its answer is refused.
+- When all 4 KB are shown, they follow a heading, and each line is indented. A tab becomes four
+  spaces, and other control characters are escaped. If they're blank, nothing is shown.
 - After SIGINT, SIGTERM or SIGHUP, a run has a minute to stop its calculators and print its report.
   A second Ctrl-C ends it at once, with no report.
 - After a scheduler's warning there's no such limit, since a warning never cuts a report short. If

@@ -83,6 +83,10 @@ A failure on a later slice doesn't end the run, since its start may only be a po
 stops when the first unsettled slice has used up its attempts. While a later slice pauses between
 attempts, other slices run in its place. The first unsettled one keeps its job while it pauses.
 
+Each failed attempt gets one line on standard error. If the attempt that ends the run exited with an
+error or crashed, the last 4 KB of its own standard error are shown too. That also goes for the
+rough calculator's first pass.
+
 ## The rough calculator
 It gets the same requests, and its answers are checked in the same way, but only their `end` is
 used, and only to choose starts. `--attempts`, `--timeout` and `--max-answer-bytes` apply to it too.
@@ -119,6 +123,9 @@ line or flight, and 3 if the report couldn't be written.
 SIGINT, SIGTERM or SIGHUP stops the calculators and prints the report, and the program then ends by
 that signal. So does a batch scheduler's warning: SIGXCPU, SIGUSR1 or SIGUSR2. In the first rough
 pass they do the same, but there's no report. SIGQUIT ends the program at once, with no report.
+
+**Ctrl-C loses a piped report,** as in `| gzip`, since it ends the reader too. Send the report to a
+file, or stop just this program with `kill`.
 
 ## What's proved, and what's only tested
 Proved, for every flight that's accepted and whatever either calculator answers or fails to:
@@ -170,6 +177,7 @@ Where those proofs stop:
 
 The report is lost or cut short by:
 - a signal other than those six, such as SIGKILL or SIGQUIT, or a second Ctrl-C
+- Ctrl-C, if the report is piped
 - any signal that stops the first rough pass
 - taking more than a minute to stop and print after SIGINT, SIGTERM or SIGHUP
 - running out of memory, other than in an attempt. Printing takes two to three times the text of
@@ -196,7 +204,7 @@ Only tested:
   and that a longer one is stopped at once with none of it used. That an attempt which finds no
   memory left only fails that attempt.
 - That a calculator's own processes get time to end, and that none outlives the run. That only the
-  end of its standard error is kept.
+  end of its standard error is kept, and when that's shown.
 - That the report's pieces make up the right JSON, and that it's printed a few slices at a time.
 - Which exit code other than 0 is used, and that the program ends by a signal only if it got one.
 

@@ -22,7 +22,7 @@ fn request() -> Request {
 test "the pause between attempts starts at up to half a second, and doubles up to 10 seconds" {
   sim.set_max_delay(0ms)
   longest_pauses = [500ms, 1s, 2s, 4s, 8s, 10s, 10s, 10s]
-  expect ask(request(), longest_pauses.size + 1) is none
+  expect ask(request(), longest_pauses.size + 1) fails :failed(_)
 
   // Each is shortened by up to half, so that slices that failed together don't retry together.
   times = Calculator.asked_at
@@ -34,7 +34,7 @@ test "the pause between attempts starts at up to half a second, and doubles up t
 }
 
 test "a cancel during a pause ends the attempts" {
-  expect tasks.limit_waits(100ms, () => ask(request(), 9)) is none
+  expect tasks.limit_waits(100ms, () => ask(request(), 9)) fails :failed(_)
   expect Calculator.asked_at.size == 1
 }
 
@@ -60,5 +60,6 @@ test "a rough end for another span or another start is refused" with RoughCalcul
     Request { ..request(), span: Span { from: 0, to: 4 } },
     Request { ..request(), start: on_line(1.000000000000001) },
   )
-  expect ask_rough(other, 3) is none and RoughCalculator.estimate.calls.size == 3
+  expect ask_rough(other, 3) fails :wrong_request
+  expect RoughCalculator.estimate.calls.size == 3
 }

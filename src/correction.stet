@@ -36,7 +36,7 @@ fn estimated_end(slice: Slice, end: State, guess: Guess) -> State? {
 // Asks the rough calculator about a slice's new start, unless the call would be wasted.
 fn new_estimate(slice: Slice, start: State, attempts: Positive) -> Estimate? {
   if start == slice.request.start or stopping.is_requested() { return none }
-  calculator.ask_rough(Request { span: slice.request.span, start }, attempts)
+  calculator.ask_rough(Request { span: slice.request.span, start }, attempts) catch _ { none }
 }
 
 // Returns a better start for each slice that isn't settled.

@@ -96,16 +96,29 @@ fn warn_of_short_step(plan: Flight) {
   )
 }
 
+// Shows the standard error of the attempt that ended the run.
+fn show_errors(errors: Str) {
+  if errors.is_blank() { return }
+  Log.line("the last attempt's standard error ended with:")
+
+  // Stack traces are often indented by tabs, which the log would show as escapes.
+  for line in errors.lines() {
+    Log.line(system.unquoted_line("  {line.replace("\t", "    ")}"))
+  }
+}
+
 // Computes a flight and prints its report. Returns the exit code.
 fn compute(plan: Flight, limits: Limits) -> u8 {
   warn_of_short_step(plan)
   var path = trajectory.rough_pass(plan, limits.attempts) catch e {
     // Nothing has settled yet, so a run that's stopped here has no report.
     if stopping.is_requested() { return exit_code(:interrupted) }
+    show_errors(e.errors)
     return report_error(exit_bad_input, "{e}")
   }
 
   ending = parareal.solve(edit path, limits)
+  show_errors(ending.errors)
   tasks.uncanceled(forever, () => report.print(path, ending)) catch e {
     return report_error(exit_output_lost, "the output is incomplete: {e}")
   }

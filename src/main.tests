@@ -20,7 +20,7 @@ fn engine() -> u8 {
     request.start = on_line(request.start.position.x.round(), request.start.velocity.x)
   }
 
-  Log.line("chatter that the analyst isn't shown")
+  Log.line("chatter before the last line")
   if is_asked_to("--crash-at", request) { return io.report(9, "crashed") }
 
   _ = tasks.sleep(if Env.args() is [option] and option == "--slow" { 23h } else { 1m })
@@ -33,6 +33,10 @@ fn engine() -> u8 {
 
   0
 }
+
+// What's shown when a crash of `engine` ends the run.
+const engine_errors =
+  "the last attempt's standard error ended with:\n  chatter before the last line\n  crashed\n"
 
 fn is_asked_to(wanted: Str, request: Request) -> Bool {
   Env.args() is [option, second] and option == wanted and second.to_int() == request.span.from
@@ -98,6 +102,7 @@ test "by default, a slice is tried three times" with scenarios {
     expect run_command("flight.json -c engine -- --crash-at 0").stderr
       == "the calculator failed on seconds 0 to 3: it exited with code 9: crashed\n".repeat(3)
         + "round 1: 0 of 4 slices are settled\n"
+        + engine_errors
   })
 }
 
@@ -330,12 +335,14 @@ test "each calculator gets only its own arguments" with scenarios {
       == CommandResult {
         exit_code: 2,
         stderr: failure.repeat(3)
+          + engine_errors
           + "trajectory: the rough pass breaks down between seconds 3 and 6\n",
       }
 
     expect run_command("flight.json -c engine --rough engine --attempts 1 -- --crash-at 0").stderr
       == "the calculator failed on seconds 0 to 3: it exited with code 9: crashed\n"
         + "round 1: 0 of 4 slices are settled\n"
+        + engine_errors
   })
 }
 

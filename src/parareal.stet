@@ -15,23 +15,26 @@ pub data Limits {
 
 pub type Outcome = settled | round_limit | calculator_failed | interrupted
 
-pub data Ending { outcome: Outcome, rounds: Int }
+// `errors` is the standard error of the attempt that ended the run, if that exited with an error or
+// crashed.
+pub data Ending { outcome: Outcome, rounds: Int, errors: Text = "" }
 
 // A result, and the index of the slice that it's for.
 data Reply { index: Int, answer: Answer }
 
-// What one job got done in a round. Only the first job works on the first unsettled slice.
-data Work { first: Answer? = none, later: List<Reply> = [] }
+// What one job got done in a round. Only the first job works on the first unsettled slice, and has
+// its result or its last attempt's errors.
+data Work { first: Answer? = none, errors: Text = "", later: List<Reply> = [] }
 
 // The calculator was asked for the first unsettled slice, from its present start and with all of
 // its attempts, and gave no result.
 spec fn went_unanswered(path: Trajectory, attempts: Positive) -> Bool {
   path.settled < path.slices.size
-    and calculator.ask(path.slices[path.settled].request, attempts) returned none
+    and calculator.ask(path.slices[path.settled].request, attempts) failed _
 }
 
 spec fn was_given(answer: Answer) -> Bool {
-  any calculator.ask(_, _) returned some(given) { identical(given, answer) }
+  any calculator.ask(_, _) returned given { identical(given, answer) }
 }
 
 // Makes one attempt at a later slice.
@@ -42,13 +45,14 @@ fn take_turn(request: Request, turn: Turn, attempts: Positive) -> Answer? {
     next.index == turn.index and next.attempt == turn.attempt + Calculator.calculate.calls.size
   }
 
-  answer = calculator.ask(request, 1)
-  if answer is none and turn.attempt < attempts {
-    until = Clock.monotonic() + calculator.pause_after(turn.attempt)
-    Turns.put_back(Turn { ..turn, attempt: turn.attempt + 1 }, until)
-  }
+  calculator.ask(request, 1) catch _ {
+    if turn.attempt < attempts {
+      until = Clock.monotonic() + calculator.pause_after(turn.attempt)
+      Turns.put_back(Turn { ..turn, attempt: turn.attempt + 1 }, until)
+    }
 
-  answer
+    none
+  }
 }
 
 // Works on whichever later slice has its turn. It may end once the line is empty, since a job that
@@ -75,20 +79,22 @@ fn take_turns(path: Trajectory, attempts: Positive) -> List<Reply> {
 // The first unsettled slice keeps its job while it pauses, so that nothing can delay its attempts.
 fn first_job(path: Trajectory, attempts: Positive) -> Work {
   require path.settled < path.slices.size
+  claim result.first is not none or went_unanswered(path, attempts)
 
-  first = calculator.ask(path.slices[path.settled].request, attempts) else {
+  first = calculator.ask(path.slices[path.settled].request, attempts) catch problem {
     // A later slice may fail just because its start is a poor guess, and the next round mends
     // that. But this one's start is final, and nothing can settle without it.
     tasks.cancel_siblings()
-    return Work {}
+    return Work { errors: problem.errors() }
   }
 
   Work { first, later: take_turns(path, attempts) }
 }
 
 // Sends each slice that has no result to the calculator. Results are recorded only once all the
-// calls have ended, so the path doesn't depend on their order.
-fn refine(edit path: Trajectory, limits: Limits) {
+// calls have ended, so the path doesn't depend on their order. If the first unsettled slice fails,
+// this returns its last attempt's errors.
+fn refine(edit path: Trajectory, limits: Limits) -> Text {
   proved require next_starts_exactly(path)
   claim keeps_settled_part(old path, path)
 
@@ -130,6 +136,8 @@ fn refine(edit path: Trajectory, limits: Limits) {
       record(edit path, reply.index, reply.answer)
     }
   }
+
+  jobs[0].errors
 }
 
 spec fn keeps_starts_and_settled_part(before: Trajectory, after: Trajectory) -> Bool {
@@ -176,13 +184,16 @@ pub fn solve(edit path: Trajectory, limits: Limits) -> Ending {
     invariant rounds == refine.calls.size and rounds <= path.settled and next_starts_exactly(path)
 
     settled_before = path.settled
-    refine(edit path, limits)
+    errors = refine(edit path, limits)
     rounds += 1
     Log.line("round {rounds}: {path.settled} of {path.slices.size} slices are settled")
 
     if path.is_settled() { return Ending { outcome: :settled, rounds } }
     if stopping.is_requested() { return Ending { outcome: :interrupted, rounds } }
-    if path.settled == settled_before { return Ending { outcome: :calculator_failed, rounds } }
+    if path.settled == settled_before {
+      return Ending { outcome: :calculator_failed, rounds, errors }
+    }
+
     if limits.max_rounds == rounds { return Ending { outcome: :round_limit, rounds } }
     if not correction.correct(edit path, limits.attempts) {
       return Ending { outcome: :interrupted, rounds }

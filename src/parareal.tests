@@ -1,5 +1,5 @@
 import sim
-import ./calculator { Calculator, RoughCalculator }
+import ./calculator { Calculator, Exit, RoughCalculator }
 import ./flight { Flight }
 import ./gravity { Gravity }
 import ./joins { Tolerance }
@@ -144,6 +144,20 @@ test "they're dropped in a later round too, but never for a slice whose start is
   expect Clock.monotonic() - began == 5m
   expect path.slices.map(slice => slice.answer is not none)
     == [true, false, false, false, false, false]
+}
+
+test "a run ends with an attempt's errors only if that attempt ended it" {
+  (time, outcome, errors) =
+    each((1m, Outcome.calculator_failed, "second"), (100ms, Outcome.interrupted, ""))
+  for written in ["first", "second"][..if outcome is :interrupted { 1 } else { 2 }] {
+    Calculator.calculate.answer_next(:exited(Exit { summary: "it crashed", errors: written }))
+  }
+
+  var path = orbit(1)
+  expect tasks.cancel_when(
+    () => solve(edit path, Limits { jobs: 1, attempts: 2 }),
+    () => { _ = tasks.sleep(time) },
+  ) == Ending { outcome, rounds: 1, errors }
 }
 
 test "a canceled run keeps the results that it has" {

@@ -4,7 +4,7 @@ import exec
 import json
 import tasks
 import unix { Process, ProcessControl, SignalKind }
-import ./calculator { Calculator, RoughCalculator }
+import ./calculator { Calculator, Exit, RoughCalculator }
 import ./spans { Positive }
 import ./trajectory { Answer, Request }
 
@@ -23,7 +23,7 @@ pub data Program {
 }
 
 type TooLong {}
-type Reply = answered(Answer) | failed(Text)
+type Reply = answered(Answer) | exited(Exit) | failed(Text)
 
 pub Program is Calculator {
   fn calculate(self, request: Request) -> Calculator.calculate {
@@ -37,6 +37,7 @@ pub Program is Calculator {
 
     match @isolated_attempt(request) {
       :answered(answer) => :answered(answer)
+      :exited(exit) => :exited(exit)
       :failed(reason) => :failed(reason)
     }
   }
@@ -58,6 +59,7 @@ pub Rough is RoughCalculator {
     program = @program else return :failed("none was named")
     match program.isolated_attempt(request) {
       :answered(answer) => :answered(answer)
+      :exited(exit) => :exited(exit)
       :failed(reason) => :failed(reason)
     }
   }
@@ -89,13 +91,14 @@ fn Program.attempt(self, request: Request) -> Reply {
       output.extend(chunk)
     },
   ) catch e {
-    return :failed(match e {
-      TooLong(_) => "its answer is longer than {@max_answer_bytes} bytes (see --max-answer-bytes)"
+    return match e {
+      TooLong(_) =>
+        :failed("its answer is longer than {@max_answer_bytes} bytes (see --max-answer-bytes)")
       exec.RunError(error) => describe_error(error)
-    })
+    }
   }
 
-  if run.output_if_ok() is none { return :failed(describe_failure(run)) }
+  if run.output_if_ok() is none { return :exited(describe_failure(run)) }
 
   // A calculator may add fields of its own, such as its step count.
   answer = json.decode_strict<Answer>(output, ignores_unknown_names: true) catch e {
@@ -105,23 +108,24 @@ fn Program.attempt(self, request: Request) -> Reply {
   :answered(answer)
 }
 
-fn describe_error(error: exec.RunError) -> Text {
+fn describe_error(error: exec.RunError) -> Reply {
   match error.reason {
-    :exited(_) | :killed(_) => describe_failure(error.result)
-    :output_incomplete => "it left a process running"
-    else => "{error}"
+    :exited(_) | :killed(_) => :exited(describe_failure(error.result))
+    :output_incomplete => :failed("it left a process running")
+    else => :failed("{error}")
   }
 }
 
 // Says how the program ended, with the last line of its errors, which usually has the reason.
-fn describe_failure(run: exec.RunResult) -> Text {
+fn describe_failure(run: exec.RunResult) -> Exit {
   ending = match run.status {
     :killed(signal) => "it was killed by signal {signal}"
     else => "it exited with code {run.code()}"
   }
 
   errors = run.error.utf8_lossy()
-  if errors.trim().lines().last() is some(line) { "{ending}: {line}" } else { ending }
+  summary = if errors.trim().lines().last() is some(line) { "{ending}: {line}" } else { ending }
+  Exit { summary, errors }
 }
 
 // Returns whether the signal was sent. This is here since no other module may signal a process.

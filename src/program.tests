@@ -35,15 +35,18 @@ test "the answer of a program that fails isn't used" {
     :stdout(answer_json),
     :stderr("step 1\nno license\n"),
   ]
-  expect reply_from(Script { code: 7, steps }) == :failed("it exited with code 7: no license")
+  expect reply_from(Script { code: 7, steps }) == :exited(Exit {
+    summary: "it exited with code 7: no license",
+    errors: "step 1\nno license\n",
+  })
 }
 
 test "only the end of a program's errors is kept, however much it writes there" {
   progress_bar = "\rworking".repeat(each(1_000, 100_000))
   steps: List<exec.ScriptStep> = [:read_to_end, :stderr(progress_bar), :stderr(": no license\n")]
-  expect reply_from(Script { code: 7, steps }) == :failed(
-    "it exited with code 7: " + (progress_bar + ": no license\n").last_bytes(4096).trim()
-  )
+  errors = (progress_bar + ": no license\n").last_bytes(4096)
+  expect reply_from(Script { code: 7, steps })
+    == :exited(Exit { summary: "it exited with code 7: {errors.trim()}", errors })
 }
 
 fn too_long(limit: Int) -> Calculator.calculate {

@@ -1,7 +1,7 @@
 // Values that several modules' tests use.
 import sim
 import vectors { vec3 }
-import ./calculator { RoughCalculator }
+import ./calculator { Exit, RoughCalculator }
 import ./flight { Flight }
 import ./joins { Tolerance }
 import ./state { State }
@@ -69,7 +69,10 @@ pub data Scaling { factor: F64, fails_at: List<(Int, F64)> = [] }
 pub Scaling is RoughCalculator {
   fn estimate(self, request: Request) -> RoughCalculator.estimate {
     Sim.delay(1000)
-    if @fails_at.has(place_of(request)) { return :failed("no license") }
+    if @fails_at.has(place_of(request)) {
+      return :exited(Exit { summary: "it crashed", errors: "no license" })
+    }
+
     :answered(Answer { request, end: on_line(@factor * request.start.position.x) })
   }
 }

@@ -73,7 +73,9 @@ pub spec fn fits(slices: [Slice], index: Int, tolerance: Tolerance) -> Bool {
   gap.position <= tolerance.position and gap.velocity <= tolerance.velocity
 }
 
-pub data RoughPassFailed { span: Span }
+// `errors` is the rough calculator's standard error, if its last attempt exited with an error or
+// crashed.
+pub data RoughPassFailed { span: Span, errors: Text = "" }
 
 RoughPassFailed is Shown {
   fn text(self) -> LogLine {
@@ -104,7 +106,10 @@ pub fn rough_pass(plan: Flight, attempts: Positive = 1) -> Trajectory {
       end = if plan.gravity is some(gravity) {
         gravity.fly(start, span, tasks.yield_now)
       } else {
-        slice.rough = calculator.ask_rough(slice.request, attempts)
+        slice.rough = calculator.ask_rough(slice.request, attempts) catch problem {
+          fail RoughPassFailed { span, errors: problem.errors() }
+        }
+
         slice.rough?.end
       }
 

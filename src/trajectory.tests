@@ -20,7 +20,7 @@ test "a rough pass that hits the mass says where" {
   expect rough_pass(Flight {
     ..past_a_faint_mass(),
     start: on_line(-12.0, 2.0),
-  }) fails RoughPassFailed { span: Span { from: 3, to: 6 } }
+  }) fails RoughPassFailed { span: Span { from: 3, to: 6 }, errors: "" }
 }
 
 test "the rough pass doesn't fly the last slice, so it can't break down there" {
@@ -46,6 +46,7 @@ test "the rough pass breaks down at the slice that uses up its attempts"
     with RoughCalculator = Scaling { factor: 3.0, fails_at: [(2, 3.0)] } {
   expect rough_pass(without_gravity(4), attempts: 2) fails RoughPassFailed {
     span: Span { from: 2, to: 4 },
+    errors: "no license",
   }
 
   expect RoughCalculator.estimate.calls.map(call => call.args.request.span.from) == [0, 2, 2]

@@ -122,3 +122,20 @@ assert done.stderr.count("can't open de440.bsp") == 1, done.stderr
 
 done = run(18, 3, "", "--attempts", "1", rough=f'[ "$from" = 0 ] || {{ {TRACE}; exit 1; }}')
 assert (done.returncode, done.stdout) == (2, "") and "can't open de440.bsp" in done.stderr, done
+
+# Only the last attempt counts, and only if it exited with an error or crashed.
+for ending, times_shown in [("kill -KILL $$", 1), ("sleep 60 & exit 4", 1), ("echo oops", 0)]:
+    twice = f"mkdir tried && {{ {TRACE}; exit 1; }}; rmdir tried; {TRACE}; {ending}"
+    done = run(6, 1, twice, "--attempts", "2")
+    expect_report(done, rounds=1, settled_until=0)
+    assert done.stderr.count("can't open de440.bsp") == times_shown, done.stderr
+
+# No line is cut short, and none can act on the terminal.
+odd_lines = r"""printf '%03000d\n\n{"a":1}\r\n\tat \033[2J\377' 0 >&2; exit 1"""
+assert run(6, 1, odd_lines, "--attempts", "1").stderr.splitlines()[2:] == [
+    "the last attempt's standard error ended with:",
+    "  " + "0" * 3000,
+    "  ",
+    '  {"a":1}',
+    "      at \\x1b[2J\ufffd",
+]
