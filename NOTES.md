@@ -43,8 +43,8 @@ None.
   later slice, holds up the whole run.
 - -0 is the same starting state as 0, since some JSON writers drop the sign.
 - Slices differ in length by at most one step of the `grid`, which is a second by default. Those
-  with more whole steps come first. The last slice's leftover seconds may make it longer than the one
-  before it: 610 seconds in 4 slices, with a `grid` of 60, has its joins at 180, 360 and 480.
+  with more whole steps come first. The last slice's leftover seconds may make it longer than the
+  one before it: 610 seconds in 4 slices, with a `grid` of 60, has its joins at 180, 360 and 480.
 - A flight has at least one whole step for each slice, or it's refused with `there are more slices
   than steps`. If it's short of seconds too, the message is `there are more slices than seconds`.
 - There's no upper limit on a flight's seconds or slices, so a huge number of slices can use up the

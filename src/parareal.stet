@@ -79,7 +79,11 @@ fn take_turns(path: Trajectory, attempts: Positive) -> List<Reply> {
 // The first unsettled slice keeps its job while it pauses, so that nothing can delay its attempts.
 fn first_job(path: Trajectory, attempts: Positive) -> Work {
   require path.settled < path.slices.size
-  claim result.first is not none or went_unanswered(path, attempts)
+  claim if result.first is some(answer) {
+    was_given(answer)
+  } else {
+    went_unanswered(path, attempts)
+  }
 
   first = calculator.ask(path.slices[path.settled].request, attempts) catch problem {
     // A later slice may fail just because its start is a poor guess, and the next round mends
@@ -120,11 +124,12 @@ fn refine(edit path: Trajectory, limits: Limits) -> Text {
   }
 
   prove every work in jobs {
-    (if work.first is some(answer) { was_given(answer) })
-      and every reply in work.later { was_given(reply.answer) }
+    every reply in work.later { was_given(reply.answer) }
   }
 
+  prove if jobs[0].first is some(answer) { was_given(answer) }
   prove jobs[0].first is not none or went_unanswered(path, limits.attempts)
+
   if jobs[0].first is some(answer) { record(edit path, path.settled, answer) }
   spec after_first = path
   for work in jobs {
