@@ -3,10 +3,18 @@ import json
 import math
 import os
 import pathlib
+import signal
 import subprocess
 import tempfile
+import time
 
 PROGRAM = os.path.abspath(os.environ["PROGRAM"])
+WARNINGS = [signal.SIGXCPU, signal.SIGUSR1, signal.SIGUSR2]
+STOP_SIGNALS = [signal.SIGINT, signal.SIGTERM, signal.SIGHUP, *WARNINGS]
+
+# A run would inherit these as ignored, if the tests were started that way, as under nohup.
+for kind in STOP_SIGNALS:
+    signal.signal(kind, signal.SIG_DFL)
 
 # Each shell calculator begins with this. Its states are on the x axis, at the start's velocity.
 PRELUDE = r"""
@@ -38,6 +46,10 @@ def state(x, speed=0):
     return {"position": {"x": x, "y": 0, "z": 0}, "velocity": {"x": speed, "y": 0, "z": 0}}
 
 
+def states(xs, speed=0):
+    return [None if x is None else state(x, speed) for x in xs]
+
+
 def resting(duration, slices, **fields):
     """A flight that rests at x = 1 in empty space, and has no tolerance."""
     return {
@@ -52,6 +64,10 @@ def resting(duration, slices, **fields):
 def coasting(duration, slices, **fields):
     """The same flight at a speed of 1, so that it's at x = t + 1 at time t."""
     return resting(duration, slices, start=state(1, speed=1), **fields)
+
+
+def without_gravity(flight):
+    return {field: value for field, value in flight.items() if field != "gravity"}
 
 
 class Run:
@@ -87,9 +103,38 @@ class Run:
         self.code = self.process.returncode
         return self
 
+    def has(self, name):
+        return (self.folder / name).exists()
+
+    def read(self, name):
+        return (self.folder / name).read_text()
+
+    def wait_for(self, name):
+        """Waits until a calculator has made this file."""
+        while not self.has(name):
+            assert self.process.poll() is None, self.finish().log
+            time.sleep(0.01)
+
+    def stop(self, kind):
+        """Sends a signal, and checks that the run soon ends by it."""
+        self.process.send_signal(kind)
+        assert self.finish(timeout=30).code == -kind, (kind, self.code, self.log)
+        return self
+
 
 def run(*arguments, **options):
     return Run(*arguments, **options).finish()
+
+
+def expect_ended(process_ids):
+    """Checks that these processes, whose ids are between spaces or lines, are gone."""
+    assert process_ids.split()
+    for process_id in process_ids.split():
+        try:
+            os.kill(int(process_id), 0)
+        except ProcessLookupError:
+            continue
+        raise AssertionError(f"process {process_id} outlived the run")
 
 
 def legs(times, starts, ends, settled=math.inf, waypoints=()):
@@ -125,8 +170,8 @@ def mismatch(end, start):
     return {part: int(gap) if gap.is_integer() else gap for part, gap in gaps.items()}
 
 
-def expect_report(done, outcome, rounds, path):
-    """Checks the exit code, and every byte of the report."""
+def expect_report(done, outcome, rounds, path, stopped_by=None):
+    """Checks every byte of the report, and the exit code or the signal that ended the run."""
     report = {
         "outcome": outcome,
         "rounds": rounds,
@@ -140,7 +185,8 @@ def expect_report(done, outcome, rounds, path):
         ],
         "path": path,
     }
-    assert done.code == (0 if outcome == "settled" else 1), (done.code, done.log)
+    code = -stopped_by if stopped_by else 0 if outcome == "settled" else 1
+    assert done.code == code, (done.code, done.log)
     assert done.printed == json.dumps(report, indent=2) + "\n", (done.printed, done.log)
 
 
