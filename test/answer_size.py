@@ -1,100 +1,66 @@
 #!/usr/bin/env python3
-"""Runs the built program with calculators that print up to the limit on an answer, and past it."""
-import json
+"""Checks --max-answer-bytes, with calculators that print up to the limit and past it."""
 import os
-import pathlib
-import subprocess
 import time
 
-AT_REST = {"position": {"x": 1, "y": 0, "z": 0}, "velocity": {"x": 0, "y": 0, "z": 0}}
+from kit import coasted, coasting, expect_ended, expect_report, run
 
-# Each calculator is a shell script, which begins with this.
-PRELUDE = """
-read -r request
-answer() { printf '{"request":%%s,"end":%s}\\n' "$request"; }
-spaces() { head -c "$1" /dev/zero | tr '\\0' ' '; }
-""" % json.dumps(AT_REST, separators=(",", ":"))
-ANSWER_BYTES = 181  # for either of the first two slices
-ANSWERS_THE_FIRST = """case "$request" in *'"from":0,'*) answer; exit;; esac;"""
+SPACES = r"""spaces() { head -c "$1" /dev/zero | tr '\0' ' '; };"""
+ANSWERS_THE_FIRST = '[ "$from" != 0 ] || { coast; exit; };'
+ANSWER_BYTES = 196  # for either of the first two slices
 
 
-def run(slices, calculator, *options, **variables):
-    """Returns the exit code, outcome, rounds and `settled_until`, and then the log."""
-    flight = {
-        "start": AT_REST,
-        "duration": 3 * slices,
-        "slices": slices,
-        "gravity": {"mu": 0, "step": 30},
-        "tolerance": {"position": 0, "velocity": 0},
-    }
-    pathlib.Path("flight.json").write_text(json.dumps(flight))
-    script = PRELUDE + calculator
-    done = subprocess.run(
-        [os.environ["PROGRAM"], "flight.json", *options, "-c", "sh", "--", "-c", script],
-        capture_output=True,
-        text=True,
-        env=os.environ | variables,
-    )
-    report = json.loads(done.stdout)
-    assert all(leg["settled"] or leg["end"] is None for leg in report["path"]), report
-    ending = (done.returncode, report["outcome"], report["rounds"], report["settled_until"])
-    return ending, done.stderr
-
-
-def is_running(process_id):
-    try:
-        os.kill(int(process_id), 0)
-    except ProcessLookupError:
-        return False
-    return True
+def fly(slices, calculator, *options, settled, rounds=1, **variables):
+    """Checks that a run settles this many slices and has no other results, and returns it."""
+    flight = coasting(3 * slices, slices)
+    done = run(flight, SPACES + calculator, *options, env=os.environ | variables)
+    outcome = "settled" if settled == slices else "calculator_failed"
+    expect_report(done, outcome, rounds, coasted(range(0, 3 * slices + 1, 3), settled))
+    return done
 
 
 def limit(size, attempts=1):
     return "--max-answer-bytes", str(size), "--attempts", str(attempts)
 
 
-def too_long(size):
-    return f"its answer is longer than {size} bytes (see --max-answer-bytes)\n"
+def expect_too_long(done, size):
+    reason = f"its answer is longer than {size} bytes (see --max-answer-bytes)\n"
+    assert reason in done.log, done.log
 
 
 # Exactly the limit is allowed, and standard error doesn't count.
-ending, log = run(1, "spaces 100000 >&2; answer", *limit(ANSWER_BYTES))
-assert ending == (0, "settled", 1, 3), log
-ending, log = run(1, "answer", *limit(ANSWER_BYTES - 1))
-assert ending == (1, "calculator_failed", 1, 0) and too_long(ANSWER_BYTES - 1) in log, log
+fly(1, "spaces 100000 >&2; coast", *limit(ANSWER_BYTES), settled=1)
+expect_too_long(fly(1, "coast", *limit(ANSWER_BYTES - 1), settled=0), ANSWER_BYTES - 1)
 
-# The same goes for the default.
-ending, log = run(1, f"answer; spaces {(256 << 20) - ANSWER_BYTES}")
-assert ending == (0, "settled", 1, 3), log
-ending, log = run(2, ANSWERS_THE_FIRST + "exec yes", "--attempts", "1")
-assert ending == (1, "calculator_failed", 2, 3) and too_long(256 << 20) in log, log
+# The default limit allows exactly 256 MiB, and stops a calculator that prints without end.
+fly(1, f"coast; spaces {(256 << 20) - ANSWER_BYTES}", settled=1)
+done = fly(2, ANSWERS_THE_FIRST + "exec yes", "--attempts", "1", settled=1, rounds=2)
+expect_too_long(done, 256 << 20)
 
-# A larger limit holds too, even past the 1 GiB at which a JSON document stops.
-ending, log = run(1, f"spaces {1 << 30}; answer", *limit((1 << 30) + ANSWER_BYTES))
-assert ending == (0, "settled", 1, 3), log
+# A limit may be past the 1 GiB at which a JSON document stops.
+fly(1, f"spaces {1 << 30}; coast", *limit((1 << 30) + ANSWER_BYTES), settled=1)
 
-# Each slice and each attempt begins at 0.
-second_try = ANSWERS_THE_FIRST + "if mkdir tried; then exec yes; else answer; fi"
-ending, log = run(2, second_try, *limit(ANSWER_BYTES, attempts=2))
-assert ending == (0, "settled", 1, 6) and too_long(ANSWER_BYTES) in log, log
+# The count of bytes begins at 0 for each slice and each attempt.
+second_try = ANSWERS_THE_FIRST + "if mkdir tried; then exec yes; else coast; fi"
+expect_too_long(fly(2, second_try, *limit(ANSWER_BYTES, attempts=2), settled=2), ANSWER_BYTES)
 
 # A good beginning isn't used, and no process is waited for or left behind, however it resists.
 for calculator in [
-    "echo $$ > id; answer; spaces 2000; exec sleep 60",
-    "trap '' TERM PIPE; sleep 60 & echo $! > id; answer; spaces 2000; wait",
-    "setsid sleep 60 > /dev/null 2>&1 & echo $! > id; answer; spaces 2000",
-    "answer; (sleep 0.2; spaces 2000; sleep 60) & echo $! > id",
+    "echo $$ > id; coast; spaces 2000; exec sleep 60",
+    "trap '' TERM PIPE; sleep 60 & echo $! > id; coast; spaces 2000; wait",
+    "setsid sleep 60 > /dev/null 2>&1 & echo $! > id; coast; spaces 2000",
+    "coast; (sleep 0.2; spaces 2000; sleep 60) & echo $! > id",
 ]:
     began = time.monotonic()
-    ending, log = run(1, calculator, *limit(1000))
-    assert ending == (1, "calculator_failed", 1, 0) and too_long(1000) in log, (calculator, log)
+    done = fly(1, calculator, *limit(1000), settled=0)
+    expect_too_long(done, 1000)
     assert time.monotonic() - began < 30, calculator
-    assert not is_running(pathlib.Path("id").read_text()), calculator
+    expect_ended(done.read("id"))
 
 # Several that print without end can fill the memory before any of them reaches the limit. That
 # only fails their attempts.
 runaway = ANSWERS_THE_FIRST + "sleep 60 & echo $! >> ids; exec yes"
-ending, log = run(5, runaway, "--jobs", "4", "--attempts", "1", STET_MEMORY="200M")
-assert ending == (1, "calculator_failed", 2, 3), log
-assert "the calculator failed on seconds 3 to 6: there's no memory left for its answer" in log, log
-assert not any(is_running(id) for id in pathlib.Path("ids").read_text().split())
+done = fly(5, runaway, "--jobs", "4", "--attempts", "1", settled=1, rounds=2, STET_MEMORY="200M")
+failure = "the calculator failed on seconds 3 to 6: there's no memory left for its answer"
+assert failure in done.log, done.log
+expect_ended(done.read("ids"))

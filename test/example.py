@@ -1,24 +1,22 @@
 #!/usr/bin/env python3
-"""Runs the example through the built program, and compares it with one serial calculation."""
+"""Checks the example's path against a serial calculation, and its rounds against README.md."""
 import json
 import math
-import os
 import pathlib
 import subprocess
 import sys
+
+from kit import mismatch, run
 
 EXAMPLE = pathlib.Path(__file__).resolve().parent.parent / "example"
 CALCULATOR = [sys.executable, str(EXAMPLE / "calculator.py")]
 FLIGHT = json.loads((EXAMPLE / "flight.json").read_text())
 
 
-def run(command, given=None):
-    return json.loads(subprocess.check_output(command, input=given, text=True))
-
-
 def solve(flight, *options, calculator=CALCULATOR):
-    pathlib.Path("flight.json").write_text(json.dumps(flight))
-    return run([os.environ["PROGRAM"], "flight.json", *options, "--calculator", *calculator])
+    done = run(flight, calculator, *options)
+    assert done.code == 0, done.log
+    return json.loads(done.printed)
 
 
 def timeline(legs):
@@ -30,12 +28,9 @@ def timeline(legs):
     return points
 
 
-def distance(a, b, part):
-    return math.dist(*([state[part][axis] for axis in "xyz"] for state in (a, b)))
-
-
 whole = {"span": {"from": 0, "to": FLIGHT["duration"]}, "start": FLIGHT["start"]}
-serial = timeline([whole | run(CALCULATOR, json.dumps(whole))])
+answer = subprocess.check_output(CALCULATOR, input=json.dumps(whole), text=True)
+serial = timeline([whole | json.loads(answer)])
 
 # The example settles early, and its whole path is within a meter of the serial one.
 report = solve(FLIGHT)
@@ -43,13 +38,13 @@ legs = report["path"]
 assert report["settled_until"] == FLIGHT["duration"]
 assert report["rounds"] <= FLIGHT["slices"] / 3, report["rounds"]
 for (at, state), (serial_at, serial_state) in zip(timeline(legs), serial, strict=True):
-    assert at == serial_at and distance(state, serial_state, "position") < 0.001, at
+    assert at == serial_at and mismatch(state, serial_state)["position"] < 0.001, at
 
-# The mismatches that it prints are the real ones, and are within tolerance.
+# The mismatches in the report are the real ones, and are within tolerance.
 for before, join, after in zip(legs[:-1], report["joins"], legs[1:], strict=True):
     assert before["span"]["to"] == join["at"] == after["span"]["from"]
     for part, limit in FLIGHT["tolerance"].items():
-        gap = distance(before["end"], after["start"], part)
+        gap = mismatch(before["end"], after["start"])[part]
         assert gap <= limit and math.isclose(gap, join["mismatch"][part]), join
 
 # A rough calculator saves the rounds that README.md says, and its path is as good.
@@ -57,7 +52,7 @@ ROUGH = ["--rough", CALCULATOR[0], "--rough-arg", CALCULATOR[1], "--rough-arg", 
 quick = solve(FLIGHT, *ROUGH)
 assert (report["rounds"], quick["rounds"]) == (6, 2), (report["rounds"], quick["rounds"])
 for (at, state), (serial_at, serial_state) in zip(timeline(quick["path"]), serial, strict=True):
-    assert at == serial_at and distance(state, serial_state, "position") < 0.001, at
+    assert at == serial_at and mismatch(state, serial_state)["position"] < 0.001, at
 
 # With no tolerance, not a digit is lost on the way to the calculator and back.
 for options in [[], ROUGH]:
@@ -69,4 +64,4 @@ stepped = solve(FLIGHT | {"slices": 64, "grid": 10}, calculator=[*CALCULATOR, "1
 assert [join["at"] % 10 for join in stepped["joins"]] == [0] * 63
 states = dict(timeline(stepped["path"]))
 for at, serial_state in serial:
-    assert at in states and distance(states[at], serial_state, "position") < 0.001, at
+    assert at in states and mismatch(states[at], serial_state)["position"] < 0.001, at
