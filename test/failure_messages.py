@@ -5,6 +5,18 @@ from kit import coasted, coasting, expect_refusal, expect_report, run
 REASON = "can't open de440.bsp"
 TRACE = rf"""printf '%s\n' "{REASON}" "  at Main.main(line 9)" >&2"""
 
+# A failed attempt's line says how it ended. An answer isn't used if its calculator is then killed,
+# and a process that's left running doesn't hide the calculator's own reason.
+for calculator, attempts, ending in [
+    (["false"], "3", "it exited with code 1"),
+    (["./missing"], "1", "no such file or folder"),
+    ("coast; kill -KILL $$", "1", "it was killed by signal 9"),
+    ("sleep 60 & echo no license >&2; exit 4", "1", "it exited with code 4: no license"),
+]:
+    done = run(coasting(12, 4), calculator, "--attempts", attempts)
+    expect_report(done, "calculator_failed", 1, coasted([0, 3, 6, 9, 12], settled=0))
+    assert ending in done.log, done.log
+
 # The reason for a failure that ends the run is shown, though a stack trace follows it.
 first_fails = f'[ "$from" != 0 ] || {{ {TRACE}; exit 1; }}; sleep 30; coast'
 done = run(coasting(36, 6), first_fails, "--jobs", "2")

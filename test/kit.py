@@ -164,6 +164,13 @@ def coasted(times, settled=math.inf, waypoint_times=()):
     return legs(times, places[:-1], ends, settled, waypoints)
 
 
+def rested(times, settled=math.inf, waypoints=()):
+    """The path of a `resting` flight, in which only the settled slices have results."""
+    starts = [state(1)] * (len(times) - 1)
+    ends = [end if index < settled else None for index, end in enumerate(starts)]
+    return legs(times, starts, ends, settled, waypoints)
+
+
 def mismatch(end, start):
     """The distances between two states, which are ints if they're whole, as in a report."""
     gaps = {part: math.dist(end[part].values(), start[part].values()) for part in end}

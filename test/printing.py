@@ -4,7 +4,7 @@ import select
 import signal
 import time
 
-from kit import STOP_SIGNALS, WARNINGS, Run, coasted, coasting, expect_report
+from kit import STOP_SIGNALS, WARNINGS, Run, coasted, coasting, expect_report, run
 
 # With a waypoint for each second, the report is too large for a pipe to hold.
 SECONDS = 10_000
@@ -47,3 +47,7 @@ for kind in [None, signal.SIGTERM, *WARNINGS]:
         time.sleep(0.2)
     process.stdout.close()
     assert process.wait() == 3, (kind, process.returncode)
+
+# A report that finds the disk full isn't a success.
+with open("/dev/full", "w") as full:
+    assert run(coasting(12, 4), "coast", stdout=full).code == 3
