@@ -1,6 +1,6 @@
 #!/usr/bin/env python3
-"""Checks that the times in an answer are read by their exact value, however they're spelled."""
-from kit import coasted, coasting, expect_report, run
+"""Checks that the times in an answer are read by their exact value, and have to fit its span."""
+from kit import coasted, coasting, expect_report, rested, resting, run, state
 
 # respell FROM TO, which changes how the answer writes its request's span
 RESPELL = """
@@ -38,3 +38,11 @@ shortened = RESPELL + "respell $(printf '%g %g' $from $to); coast"
 done = run(coasting(1234572, 2), shortened, "--attempts", "1")
 expect_report(done, "calculator_failed", 2, coasted([0, 617286, 1234572], settled=1))
 assert "its answer is for another span or another starting state" in done.log, done.log
+
+# A waypoint at its slice's very end is refused. An unknown field beside the waypoints isn't.
+at_the_end = """
+    at=2; [ "$from" = 0 ] || at=6
+    answer 1 "$(waypoint $at 5)" | sed 's/"waypoints"/"steps":3,&/'"""
+done = run(resting(6, 2), at_the_end, "--attempts", "1")
+expect_report(done, "calculator_failed", 2, rested([0, 3, 6], settled=1, waypoints=[(2, state(5))]))
+assert "the waypoints have to be in order, between the span's ends" in done.log, done.log

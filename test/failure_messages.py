@@ -1,6 +1,6 @@
 #!/usr/bin/env python3
 """Checks what's shown of a calculator that fails: how it ended, and its own standard error."""
-from kit import coasted, coasting, expect_refusal, expect_report, run
+from kit import coasted, coasting, expect_refusal, expect_report, rested, resting, run
 
 REASON = "can't open de440.bsp"
 TRACE = rf"""printf '%s\n' "{REASON}" "  at Main.main(line 9)" >&2"""
@@ -43,3 +43,9 @@ assert run(coasting(6, 1), odd_lines, "--attempts", "1").log.splitlines()[2:] ==
     '  {"a":1}',
     "      at \\x1b[2J\ufffd",
 ]
+
+# A calculator that crashes after it has answered has its errors shown.
+crashes = r"answer; printf 'no license\n\tat main\n' >&2; kill -KILL $$"
+done = run(resting(3, 1), crashes, "--attempts", "1")
+expect_report(done, "calculator_failed", 1, rested([0, 3], settled=0))
+assert "the last attempt's standard error ended with:\n  no license\n      at main\n" in done.log
