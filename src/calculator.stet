@@ -2,9 +2,10 @@
 import backoff
 import system
 import tasks
-import ./spans { Positive, Span }
+import ./messages { Answer, Request }
+import ./numbers { Positive }
+import ./spans { Span }
 import ./state { State }
-import ./trajectory { Answer, Request }
 
 const first_pause = 500ms
 const longest_pause = 10s

@@ -1,7 +1,6 @@
 import sim
 import tasks
 import ./samples { on_line }
-import ./spans { Span }
 
 // Fails at once, and notes when it was asked.
 shared type BrokenCalculator { asked_at: List<MonotonicTime> = [] }

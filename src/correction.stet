@@ -2,10 +2,11 @@
 import tasks
 import ./calculator { Estimate }
 import ./gravity { Gravity }
-import ./spans { Positive }
+import ./messages { Request }
+import ./numbers { Positive }
 import ./state { State }
 import ./stopping
-import ./trajectory { Guess, Request, Slice, Trajectory, keeps_settled_part, next_starts_exactly }
+import ./trajectory { Guess, Slice, Trajectory, keeps_settled_part, next_starts_exactly }
 
 // Moves an end as far as the rough end has moved. The rough calculator only supplies that
 // difference, so most of its error cancels.

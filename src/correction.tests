@@ -1,8 +1,9 @@
 import ./calculator { RoughCalculator }
+import ./messages { Answer }
 import ./samples {
   Scaling, Unwanted, coasting, on_line, past_a_faint_mass, place_of, without_gravity,
 }
-import ./trajectory { Answer, rough_pass }
+import ./trajectory { rough_pass }
 
 with RoughCalculator = Unwanted {}
 

@@ -2,7 +2,7 @@
 import json { Json }
 import ./gravity { Gravity }
 import ./joins { Tolerance }
-import ./spans { Positive }
+import ./numbers { Positive }
 import ./state { State }
 
 pub data Flight {

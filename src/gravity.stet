@@ -1,7 +1,8 @@
 // The rough calculator, which takes fixed steps around one point mass at the origin.
 import json { Json }
-import ./spans { Positive, Span }
-import ./state { NonNegative, State, Vector }
+import ./numbers { NonNegative, Positive }
+import ./spans { Span }
+import ./state { State, Vector }
 
 // How often a long calculation asks whether to go on. This many steps take under a millisecond.
 const steps_between_checks = 4096

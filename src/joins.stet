@@ -1,6 +1,7 @@
 // Measures how well one slice's start agrees with the end of the slice before it.
 import json { Json }
-import ./state { NonNegative, State, Vector }
+import ./numbers { NonNegative }
+import ./state { State, Vector }
 
 // The straight-line distances between two positions and between two velocities.
 pub data Mismatch { position: F64, velocity: F64 }

@@ -13,10 +13,10 @@ import tasks
 import unix { SignalKind }
 import ./calculator { Calculator, RoughCalculator }
 import ./flight { Flight }
+import ./numbers { Positive }
 import ./parareal { Limits, Outcome }
 import ./program { Program, Rough }
 import ./report
-import ./spans { Positive }
 import ./stopping
 import ./trajectory
 

@@ -6,9 +6,9 @@ import tasks
 import unix { SignalKind }
 import server/scenarios { CommandResult, run_command, start_command }
 import ./joins { Mismatch }
+import ./messages { Answer, Request, Waypoint }
 import ./report { Report }
 import ./samples { Unwanted, coasting, coasting_json, faint_mass_json, no_gravity_json, on_line }
-import ./trajectory { Answer, Request, Waypoint }
 
 // Takes a minute over each slice, and knows of an engine that adds 1 to the speed as the slice
 // ends. With `--crash-at SECOND`, it fails on the slice that starts then, and with `--babble-at

@@ -2,9 +2,10 @@
 import tasks
 import ./calculator { Calculator }
 import ./correction
-import ./spans { Positive }
+import ./messages { Answer, Request }
+import ./numbers { Positive }
 import ./stopping
-import ./trajectory { Answer, Request, Trajectory, keeps_settled_part, next_starts_exactly }
+import ./trajectory { Trajectory, keeps_settled_part, next_starts_exactly }
 import ./turns { Line, Turn, Turns }
 
 pub data Limits {

@@ -1,11 +1,11 @@
 import sim
-import ./calculator { Calculator, Exit, RoughCalculator }
+import ./calculator { Exit, RoughCalculator }
 import ./flight { Flight }
 import ./gravity { Gravity }
 import ./joins { Tolerance }
 import ./samples { Scaling, Unwanted, earth_mu, on_circle, on_line, place_of, without_gravity }
 import ./state { State }
-import ./trajectory { Answer, Request, rough_pass }
+import ./trajectory { rough_pass }
 
 // Knows a slightly heavier Earth than the rough pass does, and takes shorter steps.
 fn accurate_end(request: Request) -> State {

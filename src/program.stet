@@ -5,8 +5,8 @@ import json
 import tasks
 import unix { Process, ProcessControl, SignalKind }
 import ./calculator { Calculator, Exit, RoughCalculator }
-import ./spans { Positive }
-import ./trajectory { Answer, Request }
+import ./messages { Answer, Request }
+import ./numbers { Positive }
 
 // How long a calculator's own processes, such as a pool or a `tee`, get to end after it exits.
 const helpers_grace = 5s

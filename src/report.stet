@@ -2,10 +2,11 @@
 import io
 import json { Json }
 import ./joins { Mismatch }
+import ./messages { Waypoint }
 import ./parareal { Ending, Outcome }
 import ./spans { Span }
 import ./state { State }
-import ./trajectory { Trajectory, Waypoint, mismatch_before }
+import ./trajectory { Trajectory, mismatch_before }
 
 // Text is gathered until there's this much, so that short slices don't each cost a write.
 const write_bytes = 64 << 10

@@ -1,7 +1,8 @@
 import ./calculator { RoughCalculator }
 import ./flight { Flight }
+import ./messages { Answer }
 import ./samples { Unwanted, coasting, on_line }
-import ./trajectory { Answer, rough_pass }
+import ./trajectory { rough_pass }
 
 with RoughCalculator = Unwanted {}
 

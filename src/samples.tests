@@ -4,8 +4,8 @@ import vectors { vec3 }
 import ./calculator { Exit, RoughCalculator }
 import ./flight { Flight }
 import ./joins { Tolerance }
+import ./messages { Answer, Request }
 import ./state { State }
-import ./trajectory { Answer, Request }
 
 pub const earth_mu = 398_600.4418  // km³/s²
 

@@ -1,8 +1,7 @@
 // Divides a flight's time among its slices.
 import json { Json }
+import ./numbers { Positive }
 import ./times { Time }
-
-pub type Positive = Int where it >= 1
 
 // The whole seconds from `from` up to `to`, counted from the start of the flight. The second that
 // begins at `to` belongs to the next span.

@@ -3,7 +3,6 @@ import json { Json }
 import vectors { Vec3 }
 
 pub type Vector = Vec3<F64>
-pub type NonNegative = F64 where it.is_finite() and it >= 0.0, "has to be finite and not negative"
 
 // No state holds a NaN, so every state is equal to itself.
 pub data State { position: Vector, velocity: Vector }

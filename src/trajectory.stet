@@ -1,33 +1,13 @@
 // A flight's slices, what the calculator has said of each, and how many of them are settled.
-import json { Json }
 import tasks
 import ./calculator { Calculator, Estimate }
 import ./flight { Flight }
 import ./gravity { Gravity }
 import ./joins { Mismatch, Tolerance }
-import ./spans { Positive, Span, is_tiling }
+import ./messages { Answer, Request }
+import ./numbers { Positive }
+import ./spans { Span, is_tiling }
 import ./state { State }
-import ./times { Time }
-
-// What a calculator is asked for: the path over this span, from this state.
-pub data Request { span: Span, start: State }
-
-// A state between a slice's start and its end. `at` counts from the start of the flight.
-pub data Waypoint { at: Time, state: State }
-
-// An accurate result, which keeps the request that it was computed from.
-pub data Answer { request: Request, end: State, waypoints: List<Waypoint> = [] }
-  where are_inside(waypoints, request.span),
-    "the waypoints have to be in order, between the span's ends"
-
-fn are_inside(waypoints: [Waypoint], span: Span) -> Bool {
-  waypoints.all(point => span.from < point.at < span.to)
-    and every index in 1..waypoints.size { waypoints[index - 1].at < waypoints[index].at }
-}
-
-pub Request is Json
-pub Waypoint is Json
-pub Answer is Json
 
 pub data Slice { request: Request, answer: Answer? = none, rough: Estimate? = none }
 

@@ -1,6 +1,6 @@
 // The order in which a round's later slices get a job. A slice that's pausing between attempts only
 // has a place here, so it holds no job and no task, however many such slices there are.
-import ./spans { Positive }
+import ./numbers { Positive }
 
 // One attempt at the slice that has this index.
 pub data Turn { index: Int, attempt: Positive = 1 }
