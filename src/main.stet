@@ -7,10 +7,8 @@ import cli
 import cores
 import exec
 import io
-import sockets
 import system
 import tasks
-import unix { SignalKind }
 import ./calculator { Calculator, RoughCalculator }
 import ./flight { Flight }
 import ./numbers { Positive }
@@ -22,9 +20,6 @@ import ./trajectory
 
 const exit_bad_input: u8 = 2
 const exit_output_lost: u8 = 3
-
-// How long a run has to stop its calculators and print its report after SIGINT, SIGTERM or SIGHUP.
-const grace_period = 1m
 
 type Timeout = Duration where it > 0s, "has to be more than 0s"
 
@@ -61,30 +56,6 @@ table exit_code(outcome: Outcome) -> u8 {
 
 fn report_error(code: u8, message: Str) -> u8 {
   io.report(code, "trajectory: {system.unquoted_line(message)}")
-}
-
-// Runs `work`, and cancels it at a request to stop or at a batch scheduler's warning. Returns its
-// exit code, and the signal if one came before it ended.
-fn until_stopped(work: fn() -> u8) -> (u8, SignalKind?) {
-  // Warnings are queued, so they start no grace period. The scheduler has a deadline of its own.
-  sockets.receive_signals([:xcpu, :usr1, :usr2], warnings => {
-    ((code, request), warning) = tasks.race(
-      () => sockets.until_signal([:int, :term, :hup], grace_period, work),
-      () => warnings.next(),
-    )
-
-    // A warning that came after the work's last wait is still in the queue.
-    (code, request else warning else warnings.next(wait: 0s))
-  })
-}
-
-// Has the program end by this signal, which it no longer catches.
-fn end_by(signal: SignalKind) {
-  Signals.exit_with_signal(signal)
-
-  // For SIGXCPU, that sometimes loses a race with the runtime's signal thread, and only exits with
-  // 152. Sending the signal and waiting leaves the ending to that thread alone.
-  if signal == :xcpu and program.signal_own_process(signal) { _ = tasks.sleep(1s) }
 }
 
 // Nothing in an answer shows whether the calculator took a short last step, or skipped it.
@@ -131,22 +102,6 @@ spec fn has_printed_the_run() -> Bool {
   any parareal.solve(solved, _) returned ending { io.printed() == report.text(solved, ending) }
 }
 
-spec fn has_asked_for(signal: SignalKind) -> Bool {
-  (any Signals.catch(these, _, _) returned _ { these.has(signal) })
-    or any Signals.open_queue(these) returned _ { these.has(signal) }
-}
-
-// It has asked to catch each signal that should stop a run, and hasn't let go of any.
-spec fn is_catching_signals() -> Bool {
-  has_asked_for(:int)
-    and has_asked_for(:term)
-    and has_asked_for(:hup)
-    and has_asked_for(:xcpu)
-    and has_asked_for(:usr1)
-    and has_asked_for(:usr2)
-    and Signals.release never called
-}
-
 fn main() -> u8 {
   // There's one run, of the flight that was read, and with the round limit that was asked for.
   claim parareal.solve.calls.size <= 1
@@ -174,9 +129,9 @@ fn main() -> u8 {
   claim trajectory.rough_pass never returned _ or has_printed_the_run() or io.write_stdout failed _
 
   // Signals are caught from the first rough pass until the last byte of the report is written.
-  claim before trajectory.rough_pass(_, _) { is_catching_signals() }
-  claim before parareal.solve(_, _) { is_catching_signals() }
-  claim before io.write_stdout(_) { is_catching_signals() }
+  claim before trajectory.rough_pass(_, _) { stopping.is_catching_signals() }
+  claim before parareal.solve(_, _) { stopping.is_catching_signals() }
+  claim before io.write_stdout(_) { stopping.is_catching_signals() }
 
   // The exit code of a run is 0 exactly when the whole flight is settled and printed.
   claim every parareal.solve(solved, _) returned _ {
@@ -215,11 +170,11 @@ fn main() -> u8 {
   }
 
   // A signal stops the calculators, and what has settled so far is still printed.
-  (code, received) = until_stopped(() => {
+  (code, received) = stopping.until_stopped(() => {
     with Calculator = outside, RoughCalculator = rough { compute(plan, limits) }
   })
 
   // Ending by the signal would hide that the report was lost.
-  if received is some(signal) and code != exit_output_lost { end_by(signal) }
+  if received is some(signal) and code != exit_output_lost { stopping.end_by(signal) }
   code
 }

@@ -1,6 +1,5 @@
 // These tests run the real main on a simulated machine, with a simulated calculator program.
 import json
-import sockets { FakeSignals }
 import system { FakeStdout }
 import tasks
 import unix { SignalKind }
@@ -168,27 +167,6 @@ test "after each signal, the settled part is still reported" with scenarios {
     printed = json.decode<Report>(process.stdout()) catch _ { panic("the report can't be read") }
     expect printed.outcome == :interrupted and printed.settled_until == 3
   })
-}
-
-test "after a warning, the report may take any time to write" with Signals = FakeSignals.new() {
-  warning = each(SignalKind.xcpu, SignalKind.usr1, SignalKind.usr2)
-  Signals.after(1s, warning)
-  stopped = until_stopped(() => {
-    expect tasks.sleep(1h) == :canceled
-    expect tasks.uncanceled(forever, () => tasks.sleep(1h)) == :woke
-    7
-  })
-
-  expect stopped == (7, warning)
-}
-
-test "a warning that comes as the work ends isn't dropped" with Signals = FakeSignals.new() {
-  stopped = until_stopped(() => {
-    Signals.after(0s, :usr1)
-    7
-  })
-
-  expect stopped == (7, SignalKind.usr1)
 }
 
 test "a warning that's followed by SIGTERM still gives one whole report" with scenarios {
