@@ -128,6 +128,9 @@ fn main() -> u8 {
   // Once a flight is accepted, its report is printed however the run ends, unless the write fails.
   claim trajectory.rough_pass never returned _ or has_printed_the_run() or io.write_stdout failed _
 
+  // Only `report.print` prints, so a run never holds all of its report's text.
+  claim never uses io.write_stdout except [report.print, cli.report]
+
   // Signals are caught from the first rough pass until the last byte of the report is written.
   claim before trajectory.rough_pass(_, _) { stopping.is_catching_signals() }
   claim before parareal.solve(_, _) { stopping.is_catching_signals() }

@@ -5,9 +5,11 @@ import tasks
 import unix { SignalKind }
 import server/scenarios { CommandResult, run_command, start_command }
 import ./joins { Mismatch }
-import ./messages { Answer, Request, Waypoint }
+import ./messages { Answer, Request }
 import ./report { Report }
-import ./samples { Unwanted, coasting, coasting_json, faint_mass_json, no_gravity_json, on_line }
+import ./samples {
+  Detailed, Few, Unwanted, coasting, coasting_json, faint_mass_json, no_gravity_json, on_line,
+}
 
 // Takes a minute over each slice, and knows of an engine that adds 1 to the speed as the slice
 // ends. With `--crash-at SECOND`, it fails on the slice that starts then, and with `--babble-at
@@ -251,8 +253,6 @@ test "a flight that's missing or wrong is refused" with scenarios {
   })
 }
 
-type Few = Int where 1 <= it <= 60
-
 test "a flight is warned of a short step exactly when it has one, once and before anything else" (
   grid: Few,
   more_seconds: u8,
@@ -400,49 +400,18 @@ test "all that's kept of the errors is shown once, for just the attempt that end
   )
 }
 
-// Coasts with a waypoint each second, and fails on every slice that starts at `fails_from` or
-// later.
-data Detailed { fails_from: u16? }
-
-Detailed is Calculator {
-  fn calculate(self, request: Request) -> Calculator.calculate {
-    (from, to) = (request.span.from, request.span.to)
-    if @fails_from is some(second) and from >= second { return :failed("no license") }
-    waypoints = List.filled_by(to - from - 1, index => {
-      Waypoint { at: from + 1 + index, state: on_line(F64(index) / 3.0) }
-    })
-
-    :answered(Answer { request, end: on_line(F64(1 + 2 * to), 2.0), waypoints })
-  }
-}
-
-// Expects the bytes that the JSON library gives for the whole report, with no more of them held for
-// one write than a small buffer and a slice.
-fn expect_printed_in_pieces(slices: Int, seconds_each: Int, fails_from: u16?) {
+test "however far a flight settles, the run prints its report and exits with its outcome's code" (
+  slices: Few,
+  seconds_each: Few,
+  fails_from: u16?,
+) with Stdout, Console = FakeStdout.new() {
   plan = Flight { ..coasting(), duration: slices * seconds_each, slices }
   limits = Limits { jobs: 1 }
   with Calculator = Detailed { fails_from }, RoughCalculator = Unwanted {} {
     var path = trajectory.rough_pass(plan)
     ending = parareal.solve(edit path, limits)
-    whole = report.of(path, ending)
     expect compute(plan, limits) == exit_code(ending.outcome)
-
-    pieces = Stdout.write_unbuffered.calls.map(call => copy call.args.data)
-    expect pieces.flat_map(piece => piece) == "{json.pretty(json.encode(whole))}\n".bytes
-    expect pieces.all(piece => piece.size <= 70_000 + 400 * seconds_each)
+    expect Stdout.write_unbuffered.calls.flat_map(call => copy call.args.data)
+      == "{json.pretty(json.encode(report.of(path, ending)))}\n".bytes
   }
-}
-
-test "any report is printed whole, and a few slices at a time" (
-  slices: Few,
-  seconds_each: Few,
-  fails_from: u16?,
-) with Stdout, Console = FakeStdout.new() {
-  expect_printed_in_pieces(slices, seconds_each, fails_from)
-}
-
-test "so is a report of one slice, of long slices or of very many"
-    with Stdout, Console = FakeStdout.new() {
-  (slices, seconds_each) = each((1, 1), (3, 1000), (3000, 1))
-  expect_printed_in_pieces(slices, seconds_each, none)
 }

@@ -1,10 +1,12 @@
-import ./calculator { RoughCalculator }
+import system { FakeStdout }
+import ./calculator { Calculator, RoughCalculator }
 import ./flight { Flight }
 import ./messages { Answer }
-import ./samples { Unwanted, coasting, on_line }
+import ./parareal { Limits }
+import ./samples { Detailed, Few, Unwanted, coasting, on_line }
 import ./trajectory { rough_pass }
 
-with RoughCalculator = Unwanted {}
+with RoughCalculator = Unwanted {}, Stdout, Console = FakeStdout.new()
 
 // The report on the sample flight, when its first slices have these ends.
 fn report_with(ends: [F64]) -> Report {
@@ -49,4 +51,31 @@ test "a leg has the waypoints of its result" {
 
 test "a state is written with all of its digits" (state: State) {
   expect json.decode<State>(json.encode(state)) == state
+}
+
+// Expects the bytes that the JSON library gives for the whole report, with no more of them held for
+// one write than a small buffer and a slice.
+fn expect_printed_in_pieces(slices: Int, seconds_each: Int, fails_from: u16?) {
+  var path = rough_pass(Flight { ..coasting(), duration: slices * seconds_each, slices })
+  ending = with Calculator = Detailed { fails_from } {
+    parareal.solve(edit path, Limits { jobs: 1 })
+  }
+
+  print(path, ending)
+  pieces = Stdout.write_unbuffered.calls.map(call => copy call.args.data)
+  expect pieces.flat_map(piece => piece) == "{json.pretty(json.encode(of(path, ending)))}\n".bytes
+  expect pieces.all(piece => piece.size <= 70_000 + 400 * seconds_each)
+}
+
+test "any report is printed whole, and a few slices at a time" (
+  slices: Few,
+  seconds_each: Few,
+  fails_from: u16?,
+) {
+  expect_printed_in_pieces(slices, seconds_each, fails_from)
+}
+
+test "a report of one slice, of long slices or of very many is printed whole, and in pieces" {
+  (slices, seconds_each) = each((1, 1), (3, 1000), (3000, 1))
+  expect_printed_in_pieces(slices, seconds_each, none)
 }

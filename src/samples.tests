@@ -1,13 +1,16 @@
 // Values that several modules' tests use.
 import sim
 import vectors { vec3 }
-import ./calculator { Exit, RoughCalculator }
+import ./calculator { Calculator, Exit, RoughCalculator }
 import ./flight { Flight }
 import ./joins { Tolerance }
-import ./messages { Answer, Request }
+import ./messages { Answer, Request, Waypoint }
 import ./state { State }
 
 pub const earth_mu = 398_600.4418  // km³/s²
+
+// A count that a test draws, which is kept small so that the test is quick.
+pub type Few = Int where 1 <= it <= 60
 
 // A circular orbit of the Earth at 7,000 km from its center, worked out exactly.
 pub fn on_circle(second: Int) -> State {
@@ -82,4 +85,20 @@ pub data Unwanted {}
 
 pub Unwanted is RoughCalculator {
   fn estimate(self, _request: Request) -> RoughCalculator.estimate { panic("there's gravity") }
+}
+
+// Coasts with a waypoint each second, and fails on every slice that starts at `fails_from` or
+// later.
+pub data Detailed { fails_from: u16? }
+
+pub Detailed is Calculator {
+  fn calculate(self, request: Request) -> Calculator.calculate {
+    (from, to) = (request.span.from, request.span.to)
+    if @fails_from is some(second) and from >= second { return :failed("no license") }
+    waypoints = List.filled_by(to - from - 1, index => {
+      Waypoint { at: from + 1 + index, state: on_line(F64(index) / 3.0) }
+    })
+
+    :answered(Answer { request, end: on_line(F64(1 + 2 * to), 2.0), waypoints })
+  }
 }
