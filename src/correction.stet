@@ -74,7 +74,7 @@ fn better_starts(path: Trajectory, attempts: Positive) -> List<Guess> {
 }
 
 // Returns false, and changes nothing, if the run is stopped.
-pub fn correct(edit path: Trajectory, attempts: Positive = 1) -> Bool {
+pub fn correct(edit path: Trajectory, attempts: Positive) -> Bool {
   require 0 < path.settled < path.slices.size
   claim keeps_settled_part(old path, path)
   claim if result { next_starts_exactly(path) } else { identical(path, old path) }
@@ -98,9 +98,6 @@ pub fn correct(edit path: Trajectory, attempts: Positive = 1) -> Bool {
   // It only gives up if a stop was requested, and it can't bring that about itself.
   claim result or last stopping.is_requested returned true
   claim never uses tasks except [stopping.is_requested, tasks.yield_now, calculator.ask_rough]
-
-  // Every rough flight in it can be stopped.
-  claim never uses gravity.to_the_end
 
   guesses = better_starts(path, attempts)
   if stopping.is_requested() { return false }

@@ -22,39 +22,39 @@ fn answer_slices(edit path: Trajectory, indexes: [Int]) {
 }
 
 test "a difference that doesn't depend on the state is corrected in one pass" {
-  var path = rough_pass(coasting())
+  var path = rough_pass(coasting(), attempts: 1)
   answer_slices(edit path, [0, 1, 2, 3])
-  expect correct(edit path)
+  expect correct(edit path, attempts: 1)
   expect starts(path) == [(1.0, 2.0), (7.0, 3.0), (16.0, 4.0), (28.0, 5.0)]
 }
 
 test "a slice that moves loses its result" {
-  var path = rough_pass(coasting())
+  var path = rough_pass(coasting(), attempts: 1)
   answer_slices(edit path, [0, 1, 2, 3])
-  expect correct(edit path)
+  expect correct(edit path, attempts: 1)
   expect path.slices.map(slice => slice.answer is not none) == [true, false, false, false]
 }
 
 test "a slice with no result passes on the earlier corrections" {
-  var path = rough_pass(coasting())
+  var path = rough_pass(coasting(), attempts: 1)
   answer_slices(edit path, [0, 2, 3])
-  expect correct(edit path)
+  expect correct(edit path, attempts: 1)
   expect starts(path) == [(1.0, 2.0), (7.0, 3.0), (16.0, 3.0), (25.0, 4.0)]
 }
 
 test "where the rough calculator breaks down, the next slice starts at the accurate end" {
-  var path = rough_pass(past_a_faint_mass())
+  var path = rough_pass(past_a_faint_mass(), attempts: 1)
   expect path.record(0, Answer { request: path.slices[0].request, end: on_line(0.0, 2.0) })
   answer_slices(edit path, [1])
-  expect correct(edit path)
+  expect correct(edit path, attempts: 1)
   expect starts(path) == [(1.0, 2.0), (0.0, 2.0), (13.0, 3.0), (22.0, 3.0)]
 }
 
 test "a canceled correction leaves the last round's results alone" {
-  var path = rough_pass(coasting())
+  var path = rough_pass(coasting(), attempts: 1)
   answer_slices(edit path, [0, 1, 2, 3])
   before = path
-  expect not tasks.limit_waits(0s, () => correct(edit path))
+  expect not tasks.limit_waits(0s, () => correct(edit path, attempts: 1))
   expect path == before
 }
 
@@ -75,12 +75,12 @@ fn rough_ends(path: Trajectory) -> List<F64?> {
 
 test "the rough calculator is only asked about a start that has moved"
     with RoughCalculator = Scaling { factor: 2.0 } {
-  var path = rough_pass(without_gravity(5))
+  var path = rough_pass(without_gravity(5), attempts: 1)
   expect places(path) == [1.0, 2.0, 4.0, 8.0, 16.0]
 
   // The second slice's move cancels the gap at its end, so the third stays where it is.
   end_at(edit path, [3.0, 2.0, 9.0])
-  expect correct(edit path)
+  expect correct(edit path, attempts: 1)
   expect places(path) == [1.0, 3.0, 4.0, 9.0, 18.0]
   expect rough_ends(path) == [2.0, 6.0, 8.0, 18.0, none]
   expect RoughCalculator.estimate.calls[4..].map(call => place_of(call.args.request))
@@ -89,7 +89,7 @@ test "the rough calculator is only asked about a start that has moved"
 
 test "a slice that uses up its attempts has no rough end, and the correction goes on"
     with RoughCalculator = Scaling { factor: 2.0, fails_at: [(2, 3.0)] } {
-  var path = rough_pass(without_gravity(4))
+  var path = rough_pass(without_gravity(4), attempts: 1)
   end_at(edit path, [3.0, 5.0, 9.0])
   expect correct(edit path, attempts: 2)
   expect places(path) == [1.0, 3.0, 5.0, 11.0]
@@ -99,15 +99,15 @@ test "a slice that uses up its attempts has no rough end, and the correction goe
 
 test "where the sum isn't finite, the next slice starts at the best end"
     with RoughCalculator = Scaling { factor: 1.0 } {
-  var path = rough_pass(without_gravity(3))
+  var path = rough_pass(without_gravity(3), attempts: 1)
   end_at(edit path, [1e308, 1.5e308])
-  expect correct(edit path)
+  expect correct(edit path, attempts: 1)
   expect places(path) == [1.0, 1e308, 1.5e308] and rough_ends(path) == [1.0, 1e308, none]
 }
 
 test "once a correction is canceled, it asks nothing more and keeps no new rough end"
     with RoughCalculator = Scaling { factor: 2.0 } {
-  var path = rough_pass(without_gravity(6))
+  var path = rough_pass(without_gravity(6), attempts: 1)
   end_at(edit path, [3.0])
   before = path
   expect not tasks.limit_waits(1500ms, () => correct(edit path, attempts: 3))

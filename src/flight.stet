@@ -19,7 +19,7 @@ pub data Flight {
 pub Flight is Json { null_is_none = false }
 
 // A misspelled field is refused, since it would otherwise go unnoticed.
-pub fn parse(source: [u8], has_rough_calculator: Bool = false) -> Flight {
+pub fn parse(source: [u8], has_rough_calculator: Bool) -> Flight {
   claim if succeeds { (result.gravity is none) == has_rough_calculator }
 
   plan = json.decode_strict<Flight>(source)

@@ -7,7 +7,7 @@ fn refusal(part: Str, replacement: Str, has_rough_calculator: Bool = false) -> T
 }
 
 test "every field is read" {
-  expect parse(coasting_json) == Flight {
+  expect parse(coasting_json, has_rough_calculator: false) == Flight {
     start: on_line(1.0, 2.0),
     duration: 12,
     slices: 4,
@@ -32,7 +32,7 @@ test "a flight that makes no sense is refused, with the reason" {
 test "gravity is needed only without a rough calculator, and isn't kept with one" {
   expect refusal(coasting_json, no_gravity_json) == `"gravity": is needed`
   expect parse(each(coasting_json, no_gravity_json), has_rough_calculator: true)
-    == Flight { ..parse(coasting_json), gravity: none }
+    == Flight { ..parse(coasting_json, has_rough_calculator: false), gravity: none }
 }
 
 test "gravity that's there is checked, even if it won't be used" {

@@ -43,11 +43,9 @@ fn Gravity.steps_for(self, span: Span) -> Positive {
   span.seconds().ceil_div(@step)
 }
 
-pub fn to_the_end() -> Bool { true }
-
 // Estimates the state at the end of a span, in equal steps. Returns none if the arithmetic breaks
 // down, as it does at the point mass, or once `may_go_on` returns false.
-pub fn Gravity.fly(self, start: State, span: Span, may_go_on: fn() -> Bool = to_the_end) -> State? {
+pub fn Gravity.fly(self, start: State, span: Span, may_go_on: fn() -> Bool) -> State? {
   // An estimate takes enough steps and no more, and they share the span's time equally.
   claim if result is not none { Gravity.advance.calls.size == @steps_for(span) }
   claim before Gravity.advance(_, _, seconds) {

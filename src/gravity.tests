@@ -1,8 +1,8 @@
-import ./samples { earth_mu, on_circle, on_line }
+import ./samples { earth_mu, on_circle, on_line, to_the_end }
 
 // How far the rough calculator is from a circular orbit after about one turn, in km.
 fn error_with(step: Positive) -> F64 {
-  end = Gravity { mu: earth_mu, step }.fly(on_circle(0), Span { from: 0, to: 6000 })
+  end = Gravity { mu: earth_mu, step }.fly(on_circle(0), Span { from: 0, to: 6000 }, to_the_end)
     else panic("a circular orbit doesn't break down")
   (end.position - on_circle(6000).position).length()
 }
@@ -11,7 +11,7 @@ fn error_with(step: Positive) -> F64 {
 fn in_single_steps(start: State, step: Positive, count: Positive) -> State? {
   var state = start
   for _ in 0..count {
-    state = try Gravity { mu: earth_mu, step }.fly(state, Span { from: 0, to: step })
+    state = try Gravity { mu: earth_mu, step }.fly(state, Span { from: 0, to: step }, to_the_end)
   }
 
   state
@@ -25,20 +25,21 @@ test "half the step gives about a sixteenth of the error" {
 
 test "it flies for just the span's time, whatever the step" {
   empty_space = Gravity { mu: 0.0, step: each(1, 5, 11, 12, 13, Int.max_value()) }
-  expect empty_space.fly(on_line(1.0, 2.0), Span { from: 100, to: 112 }) == on_line(25.0, 2.0)
+  expect empty_space.fly(on_line(1.0, 2.0), Span { from: 100, to: 112 }, to_the_end)
+    == on_line(25.0, 2.0)
 }
 
 test "in empty space it flies in a straight line, wherever it starts and in any unit of length" {
   unit = (2.0).powi(each(-600, 0, 600))
   x = F64(each(-12..=12)) * unit
   speed = F64(each(-2..=2)) * unit
-  expect Gravity { mu: 0.0, step: 3 }.fly(on_line(x, speed), Span { from: 0, to: 6 })
+  expect Gravity { mu: 0.0, step: 3 }.fly(on_line(x, speed), Span { from: 0, to: 6 }, to_the_end)
     == on_line(x + 6.0 * speed, speed)
 }
 
 test "it gives no state where its arithmetic breaks down" {
   start = each(on_line(0.0), on_line(1e308, 1e308))
-  expect Gravity { mu: earth_mu, step: 10 }.fly(start, Span { from: 0, to: 10 }) is none
+  expect Gravity { mu: earth_mu, step: 10 }.fly(start, Span { from: 0, to: 10 }, to_the_end) is none
 }
 
 test "it can be stopped partway, however long the span is" {
@@ -55,6 +56,6 @@ test "it can be stopped partway, however long the span is" {
 test "a span that isn't a whole number of steps takes shorter ones, and never longer" {
   span = Span { from: 100, to: 700 }
   (step, shortened) = each((61, 60), (66, 60), (299, 200), (599, 300), (601, 600))
-  expect Gravity { mu: earth_mu, step }.fly(on_circle(100), span)
+  expect Gravity { mu: earth_mu, step }.fly(on_circle(100), span, to_the_end)
     == in_single_steps(on_circle(100), shortened, 600 / shortened)
 }

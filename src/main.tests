@@ -406,9 +406,9 @@ test "however far a flight settles, the run prints its report and exits with its
   fails_from: u16?,
 ) with Stdout, Console = FakeStdout.new() {
   plan = Flight { ..coasting(), duration: slices * seconds_each, slices }
-  limits = Limits { jobs: 1 }
+  limits = Limits { jobs: 1, attempts: 1 }
   with Calculator = Detailed { fails_from }, RoughCalculator = Unwanted {} {
-    var path = trajectory.rough_pass(plan)
+    var path = trajectory.rough_pass(plan, attempts: 1)
     ending = parareal.solve(edit path, limits)
     expect compute(plan, limits) == exit_code(ending.outcome)
     expect Stdout.write_unbuffered.calls.flat_map(call => copy call.args.data)

@@ -9,8 +9,8 @@ import ./trajectory { Trajectory, keeps_settled_part, next_starts_exactly }
 import ./turns { Line, Turn, Turns }
 
 pub data Limits {
-  jobs: Positive,          // how many slices the calculator may work on at once
-  attempts: Positive = 1,  // for each slice, in each round and each correction
+  jobs: Positive,      // how many slices the calculator may work on at once
+  attempts: Positive,  // for each slice, in each round and each correction
   max_rounds: Positive? = none,
 }
 

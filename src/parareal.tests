@@ -3,13 +3,15 @@ import ./calculator { Exit, RoughCalculator }
 import ./flight { Flight }
 import ./gravity { Gravity }
 import ./joins { Tolerance }
-import ./samples { Scaling, Unwanted, earth_mu, on_circle, on_line, place_of, without_gravity }
+import ./samples {
+  Scaling, Unwanted, earth_mu, on_circle, on_line, place_of, to_the_end, without_gravity,
+}
 import ./state { State }
 import ./trajectory { rough_pass }
 
 // Knows a slightly heavier Earth than the rough pass does, and takes shorter steps.
 fn accurate_end(request: Request) -> State {
-  Gravity { mu: earth_mu * 1.001, step: 10 }.fly(request.start, request.span)
+  Gravity { mu: earth_mu * 1.001, step: 10 }.fly(request.start, request.span, to_the_end)
     else panic("the orbit doesn't break down")
 }
 
@@ -36,13 +38,16 @@ with Calculator = FakeCalculator {}, RoughCalculator = Unwanted {}
 
 // A flight of about one turn.
 fn orbit(slices: Positive, tolerance: F64 = 1e-6) -> Trajectory {
-  rough_pass(Flight {
-    start: on_circle(0),
-    duration: 6000,
-    slices,
-    gravity: Gravity { mu: earth_mu, step: 60 },
-    tolerance: Tolerance { position: tolerance, velocity: tolerance / 1000.0 },
-  }) catch _ {
+  rough_pass(
+    Flight {
+      start: on_circle(0),
+      duration: 6000,
+      slices,
+      gravity: Gravity { mu: earth_mu, step: 60 },
+      tolerance: Tolerance { position: tolerance, velocity: tolerance / 1000.0 },
+    },
+    attempts: 1,
+  ) catch _ {
     panic("the orbit doesn't break down")
   }
 }
@@ -59,13 +64,14 @@ fn serial_end(path: Trajectory) -> State {
 
 test "with no tolerance, the path is just what a serial run gives" {
   var path = orbit(each(1, 2, 7, 12), tolerance: 0.0)
-  expect solve(edit path, Limits { jobs: each(1, 3) }).outcome == :settled
+  expect solve(edit path, Limits { jobs: each(1, 3), attempts: 1 }).outcome == :settled
   expect path.settled_end() == serial_end(path)
 }
 
 test "an orbit settles in far fewer rounds than it has slices" {
   var path = orbit(40)
-  expect solve(edit path, Limits { jobs: 40 }) == Ending { outcome: :settled, rounds: 4 }
+  expect solve(edit path, Limits { jobs: 40, attempts: 1 })
+    == Ending { outcome: :settled, rounds: 4 }
   expect (path.settled_end().position - serial_end(path).position).length() < 1e-4
 }
 
@@ -74,14 +80,14 @@ test "slices run side by side, up to the number of jobs" {
   (jobs, time) = each((1, 8m), (3, 3m), (8, 1m))
   var path = orbit(8)
   began = Clock.monotonic()
-  expect solve(edit path, Limits { jobs, max_rounds: 1 })
+  expect solve(edit path, Limits { jobs, attempts: 1, max_rounds: 1 })
     == Ending { outcome: :round_limit, rounds: 1 }
   expect Clock.monotonic() - began == time
 }
 
 test "a settled slice isn't sent again" {
   var path = orbit(3, tolerance: 0.0)
-  _ = solve(edit path, Limits { jobs: 1 })
+  _ = solve(edit path, Limits { jobs: 1, attempts: 1 })
   expect Calculator.calculate.calls.map(call => call.args.request.span.from)
     == [0, 2000, 4000, 2000, 4000, 4000]
 }
@@ -90,14 +96,14 @@ test "a slice that has a result isn't sent again, even if it isn't settled" {
   var path = orbit(4)
   request = path.slices[2].request
   expect path.record(2, Answer { request, end: accurate_end(request) })
-  _ = solve(edit path, Limits { jobs: 1, max_rounds: 1 })
+  _ = solve(edit path, Limits { jobs: 1, attempts: 1, max_rounds: 1 })
   expect Calculator.calculate.calls.map(call => call.args.request.span.from) == [0, 1500, 4500]
 }
 
 test "a failure on a guessed start doesn't end the run"
     with Calculator = FakeCalculator { trouble: :fails_once, trouble_at: 3000 } {
   var path = orbit(6, tolerance: 0.0)
-  expect solve(edit path, Limits { jobs: 6 }).outcome == :settled
+  expect solve(edit path, Limits { jobs: 6, attempts: 1 }).outcome == :settled
   expect path.settled_end() == serial_end(path)
 }
 
@@ -121,7 +127,8 @@ test "a slice that never gets its own result ends the run, with the earlier ones
       trouble_at: 3000,
     } {
   var path = orbit(6, tolerance: 0.0)
-  expect solve(edit path, Limits { jobs: 6 }) == Ending { outcome: :calculator_failed, rounds: 4 }
+  expect solve(edit path, Limits { jobs: 6, attempts: 1 })
+    == Ending { outcome: :calculator_failed, rounds: 4 }
   expect path.settled == 3 and path.settled_end() == serial_end(path)
 }
 
@@ -129,7 +136,8 @@ test "the other calls are dropped once nothing more can settle"
     with Calculator = FakeCalculator { trouble: :always_fails } {
   var path = orbit(100)
   began = Clock.monotonic()
-  expect solve(edit path, Limits { jobs: 4 }) == Ending { outcome: :calculator_failed, rounds: 1 }
+  expect solve(edit path, Limits { jobs: 4, attempts: 1 })
+    == Ending { outcome: :calculator_failed, rounds: 1 }
   expect Clock.monotonic() - began < 1m
 }
 
@@ -138,7 +146,8 @@ test "they're dropped in a later round too, but never for a slice whose start is
   sim.set_max_delay(0ms)
   var path = orbit(6, tolerance: 0.0)
   began = Clock.monotonic()
-  expect solve(edit path, Limits { jobs: 1 }) == Ending { outcome: :calculator_failed, rounds: 2 }
+  expect solve(edit path, Limits { jobs: 1, attempts: 1 })
+    == Ending { outcome: :calculator_failed, rounds: 2 }
 
   // The other five slices took a minute each in the first round, and no time in the second.
   expect Clock.monotonic() - began == 5m
@@ -162,7 +171,7 @@ test "a run ends with an attempt's errors only if that attempt ended it" {
 
 test "a canceled run keeps the results that it has" {
   var path = orbit(8)
-  ending = tasks.limit_waits(90s, () => solve(edit path, Limits { jobs: 2 }))
+  ending = tasks.limit_waits(90s, () => solve(edit path, Limits { jobs: 2, attempts: 1 }))
   expect ending == Ending { outcome: :interrupted, rounds: 1 }
   expect path.settled == 1 and path.slices.count(slice => slice.answer is not none) == 2
 }
@@ -177,20 +186,24 @@ Creeping is Calculator {
 }
 
 fn resting(slices: Positive, seconds_each: Positive) -> Trajectory {
-  rough_pass(Flight {
-    start: on_line(1.0),
-    duration: slices * seconds_each,
-    slices,
-    gravity: Gravity { mu: 0.0, step: seconds_each },
-    tolerance: Tolerance { position: 0.0, velocity: 0.0 },
-  }) catch _ {
+  rough_pass(
+    Flight {
+      start: on_line(1.0),
+      duration: slices * seconds_each,
+      slices,
+      gravity: Gravity { mu: 0.0, step: seconds_each },
+      tolerance: Tolerance { position: 0.0, velocity: 0.0 },
+    },
+    attempts: 1,
+  ) catch _ {
     panic("nothing breaks down in empty space")
   }
 }
 
 test "a flight of over six years settles in two rounds" with Calculator = Creeping {} {
   var path = resting(2, 100_000_001)
-  expect solve(edit path, Limits { jobs: 2 }) == Ending { outcome: :settled, rounds: 2 }
+  expect solve(edit path, Limits { jobs: 2, attempts: 1 })
+    == Ending { outcome: :settled, rounds: 2 }
   expect path.settled_end() == on_line(3.0)
 }
 
@@ -290,29 +303,29 @@ test "a run that nothing stops settles, whatever its size" (
 ) with Calculator = Creeping {} {
   slices = 2 + Int(more_slices)
   var path = resting(slices, 1 << doublings)
-  expect solve(edit path, Limits { jobs: 1 + Int(more_jobs) })
+  expect solve(edit path, Limits { jobs: 1 + Int(more_jobs), attempts: 1 })
     == Ending { outcome: :settled, rounds: 2 }
   expect path.settled_end() == on_line(F64(1 + slices))
 }
 
 test "the order of the answers doesn't change the path" {
   var one_by_one = orbit(4), together = orbit(4)
-  _ = solve(edit one_by_one, Limits { jobs: 1 })
-  _ = simulate(only: [], () => solve(edit together, Limits { jobs: 4 }))
+  _ = solve(edit one_by_one, Limits { jobs: 1, attempts: 1 })
+  _ = simulate(only: [], () => solve(edit together, Limits { jobs: 4, attempts: 1 }))
   expect together == one_by_one
 }
 
 test "whatever fails, the settled part is what a serial run gives" {
   var path = orbit(4, tolerance: 0.0)
-  ending = simulate(() => solve(edit path, Limits { jobs: 3 }))
+  ending = simulate(() => solve(edit path, Limits { jobs: 3, attempts: 1 }))
   expect path.settled_end() == serial_end(path)
   expect ending.outcome == if path.settled == 4 { :settled } else { :calculator_failed }
 }
 
 test "however wrong the rough calculator is, and whatever fails, the settled part is exact"
     with Calculator = Creeping {}, RoughCalculator = Scaling { factor: each(0.0, -7.0, 1e60) } {
-  var path = rough_pass(without_gravity(5))
-  ending = simulate(() => solve(edit path, Limits { jobs: 3 }))
+  var path = rough_pass(without_gravity(5), attempts: 1)
+  ending = simulate(() => solve(edit path, Limits { jobs: 3, attempts: 1 }))
   expect path.settled_end() == on_line(F64(1 + path.settled))
   expect ending.outcome == if path.settled == 5 { :settled } else { :calculator_failed }
 }
@@ -402,10 +415,10 @@ test "a run with a rough calculator agrees with a plain model" (
 ) {
   // A first pass that fails would leave nothing to compare.
   reliable = Ruled { rules: rough.map(rule => Rule { ..rule, fails_on: none }) }
-  var path = with RoughCalculator = reliable { rough_pass(without_gravity(7)) }
+  var path = with RoughCalculator = reliable { rough_pass(without_gravity(7), attempts: 1) }
 
   with Calculator = Ruled { rules: accurate }, RoughCalculator = Ruled { rules: rough } {
-    ending = solve(edit path, Limits { jobs: 1, max_rounds })
+    ending = solve(edit path, Limits { jobs: 1, attempts: 1, max_rounds })
     course = Course {
       starts: path.slices.map(slice => slice.request.start.position.x),
       rounds: ending.rounds,

@@ -16,11 +16,7 @@ const kept_error_bytes = 4096
 
 pub const default_max_answer_bytes = 256 << 20
 
-pub data Program {
-  command: Command,
-  timeout: Duration = forever,
-  max_answer_bytes: Positive = default_max_answer_bytes,
-}
+pub data Program { command: Command, timeout: Duration, max_answer_bytes: Positive }
 
 type TooLong {}
 type Reply = answered(Answer) | exited(Exit) | failed(Text)

@@ -17,7 +17,7 @@ fn reply_from(
   max_answer_bytes: Positive = default_max_answer_bytes,
 ) -> Calculator.calculate {
   Exec.register("calc", script)
-  program = Program { command: "calc", max_answer_bytes }
+  program = Program { command: "calc", timeout: forever, max_answer_bytes }
   with Calculator = program { Calculator.calculate(request()) }
 }
 
@@ -137,9 +137,13 @@ fn time_read(field: TimeField, written: Str) -> Text {
   points = if field is :at { "\{\"at\":{written},\"state\":{end_json}}" } else { "" }
   output = answer_json.replace(`"from":3,"to":6`, "\"from\":{from},\"to\":{to}")
   reply = reply_from(printing(output.replace(`"steps":30`, "\"waypoints\":[{points}]")))
-  rough = with RoughCalculator = Rough { program: Program { command: "calc" } } {
-    RoughCalculator.estimate(request())
+  program = Program {
+    command: "calc",
+    timeout: forever,
+    max_answer_bytes: default_max_answer_bytes,
   }
+
+  rough = with RoughCalculator = Rough { program } { RoughCalculator.estimate(request()) }
 
   if reply is :failed(reason) {
     expect rough == :failed(reason)

@@ -23,6 +23,9 @@ pub fn on_circle(second: Int) -> State {
   }
 }
 
+// For a flight by gravity that nothing stops.
+pub fn to_the_end() -> Bool { true }
+
 // A state on the x axis.
 pub fn on_line(x: F64, speed: F64 = 0.0) -> State {
   State { position: vec3(x, 0.0, 0.0), velocity: vec3(speed, 0.0, 0.0) }
@@ -45,11 +48,13 @@ pub const faint_mass_json = coasting_json.replace(`"mu": 0`, `"mu": 1e-300`)
 pub const no_gravity_json = coasting_json.replace(`"gravity": {"mu": 0, "step": 3},`, "")
 
 pub fn coasting() -> Flight {
-  flight.parse(coasting_json) catch e { panic("the sample is valid") }
+  flight.parse(coasting_json, has_rough_calculator: false) catch e { panic("the sample is valid") }
 }
 
 pub fn past_a_faint_mass() -> Flight {
-  flight.parse(faint_mass_json) catch e { panic("the sample is valid") }
+  flight.parse(faint_mass_json, has_rough_calculator: false) catch e {
+    panic("the sample is valid")
+  }
 }
 
 // Slices of 2 seconds from rest at x = 1, with no tolerance, for a run with a rough calculator.

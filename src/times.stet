@@ -2,7 +2,9 @@
 import format
 import json { Json, Number }
 
-// Whole seconds from the start of the flight. It's always written in plain digits.
+// Whole seconds from the start of the flight. It's always written in plain digits. The `where`
+// rules nothing out. It's there to make this a type of its own, which can have its own way of being
+// read from JSON, as a mere alias of Int can't.
 pub type Time = Int where true
 
 // Unlike an Int, this is read from any spelling of a whole number, such as 1.08e+06. But it also

@@ -64,16 +64,13 @@ RoughPassFailed is Shown {
 }
 
 // Gives each slice its first starting state. It also fails if the run is stopped partway.
-pub fn rough_pass(plan: Flight, attempts: Positive = 1) -> Trajectory {
+pub fn rough_pass(plan: Flight, attempts: Positive) -> Trajectory {
   claim if succeeds { identical(result.plan, plan) and result.settled == 0 }
   claim if succeeds { result.slices.all(slice => slice.answer is none) }
   claim never uses Calculator
   claim if plan.gravity is none { Gravity.fly never called }
   claim before calculator.ask_rough(request, _) { request.span.to < plan.duration }
   claim before calculator.ask_rough(request, _) { request.span.from % plan.grid == 0 }
-
-  // Every rough flight in it can be stopped.
-  claim never uses gravity.to_the_end
 
   all_spans = spans.split(plan.duration, plan.slices, plan.grid)
   var slices = List<Slice>(), start = plan.start

@@ -13,24 +13,25 @@ fn Trajectory.end_at(edit self, index: Int, x: F64) {
 }
 
 test "the rough pass starts each slice where the last one ends" {
-  expect rough_pass(coasting()).starts() == [1.0, 7.0, 13.0, 19.0]
+  expect rough_pass(coasting(), attempts: 1).starts() == [1.0, 7.0, 13.0, 19.0]
 }
 
 test "a rough pass that hits the mass says where" {
-  expect rough_pass(Flight {
-    ..past_a_faint_mass(),
-    start: on_line(-12.0, 2.0),
-  }) fails RoughPassFailed { span: Span { from: 3, to: 6 }, errors: "" }
+  expect rough_pass(
+    Flight { ..past_a_faint_mass(), start: on_line(-12.0, 2.0) },
+    attempts: 1,
+  ) fails RoughPassFailed { span: Span { from: 3, to: 6 }, errors: "" }
 }
 
 test "the rough pass doesn't fly the last slice, so it can't break down there" {
-  expect rough_pass(Flight { ..past_a_faint_mass(), start: on_line(-21.0, 2.0) }).starts()
+  expect rough_pass(Flight { ..past_a_faint_mass(), start: on_line(-21.0, 2.0) }, attempts: 1)
+      .starts()
     == [-21.0, -15.0, -9.0, -3.0]
 }
 
 test "a rough calculator is asked about each slice but the last, and its ends are remembered"
     with RoughCalculator = Scaling { factor: 3.0 } {
-  path = rough_pass(without_gravity(4))
+  path = rough_pass(without_gravity(4), attempts: 1)
   expect path.starts() == [1.0, 3.0, 9.0, 27.0]
   expect path.slices.map(slice => slice.rough?.end.position.x) == [3.0, 9.0, 27.0, none]
   expect RoughCalculator.estimate.calls.map(call => place_of(call.args.request))
@@ -38,7 +39,7 @@ test "a rough calculator is asked about each slice but the last, and its ends ar
 }
 
 test "it isn't asked about a flight of one slice" with RoughCalculator = Scaling { factor: 3.0 } {
-  expect rough_pass(without_gravity(1)).starts() == [1.0]
+  expect rough_pass(without_gravity(1), attempts: 1).starts() == [1.0]
   expect RoughCalculator.estimate never called
 }
 
@@ -53,7 +54,7 @@ test "the rough pass breaks down at the slice that uses up its attempts"
 }
 
 test "a slice waits for all the earlier ones" {
-  var path = rough_pass(coasting())
+  var path = rough_pass(coasting(), attempts: 1)
   path.end_at(3, 25.0)
   path.end_at(1, 13.0)
   expect path.settled == 0
@@ -64,24 +65,24 @@ test "a slice waits for all the earlier ones" {
 }
 
 test "an open join holds back the good ones after it" {
-  var path = rough_pass(coasting())
+  var path = rough_pass(coasting(), attempts: 1)
   for index, x in [7.5, 13.75, 19.0, 25.0] { path.end_at(index, x) }
   expect path.settled == 2
   expect mismatch_before(path.slices, 2) == Mismatch { position: 0.75, velocity: 0.0 }
 }
 
 test "a result for another start or another span is refused" {
-  var path = rough_pass(coasting())
+  var path = rough_pass(coasting(), attempts: 1)
   request = each(
     Request { span: Span { from: 0, to: 3 }, start: on_line(1.000000000000001, 2.0) },
     Request { span: Span { from: 0, to: 4 }, start: on_line(1.0, 2.0) },
   )
   expect not path.record(0, Answer { request, end: on_line(7.0, 2.0) })
-  expect path == rough_pass(coasting())
+  expect path == rough_pass(coasting(), attempts: 1)
 }
 
 test "a slice keeps its result only while its start stays the same" {
-  var path = rough_pass(coasting())
+  var path = rough_pass(coasting(), attempts: 1)
   for index, x in [8.0, 13.0, 19.0, 25.0] { path.end_at(index, x) }
   late = path.slices[1].answer else panic("it was just recorded")
   starts = [on_line(8.0, 2.0), on_line(13.0, 2.0), on_line(19.0, 2.5)]
@@ -91,7 +92,7 @@ test "a slice keeps its result only while its start stays the same" {
 }
 
 test "a second result doesn't replace the first" {
-  var path = rough_pass(coasting())
+  var path = rough_pass(coasting(), attempts: 1)
   path.end_at(0, 7.0)
   expect not path.record(0, Answer { request: path.slices[0].request, end: on_line(8.0, 2.0) })
   expect path.slices[0].answer?.end == on_line(7.0, 2.0)
