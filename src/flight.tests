@@ -6,7 +6,7 @@ fn refusal(part: Str, replacement: Str, has_rough_calculator: Bool = false) -> T
   "accepted"
 }
 
-test "every field is read" {
+test "every field of a flight is read" {
   expect parse(coasting_json, has_rough_calculator: false) == Flight {
     start: on_line(1.0, 2.0),
     duration: 12,

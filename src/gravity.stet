@@ -1,4 +1,5 @@
-// The rough calculator, which takes fixed steps around one point mass at the origin.
+// The built-in gravity, which takes fixed steps around one point mass at the origin. It gives the
+// rough ends unless the analyst names a rough calculator.
 import json { Json }
 import ./numbers { NonNegative, Positive }
 import ./spans { Span }

@@ -1,6 +1,6 @@
 import ./samples { earth_mu, on_circle, on_line, to_the_end }
 
-// How far the rough calculator is from a circular orbit after about one turn, in km.
+// How far a flight by gravity is from a circular orbit after about one turn, in km.
 fn error_with(step: Positive) -> F64 {
   end = Gravity { mu: earth_mu, step }.fly(on_circle(0), Span { from: 0, to: 6000 }, to_the_end)
     else panic("a circular orbit doesn't break down")
@@ -17,19 +17,19 @@ fn in_single_steps(start: State, step: Positive, count: Positive) -> State? {
   state
 }
 
-test "it follows a circular orbit to within a meter" { expect error_with(20) < 0.001 }
+test "gravity follows a circular orbit to within a meter" { expect error_with(20) < 0.001 }
 
-test "half the step gives about a sixteenth of the error" {
+test "half of gravity's step gives about a sixteenth of the error" {
   expect 15.0 < error_with(20) / error_with(10) < 20.0
 }
 
-test "it flies for just the span's time, whatever the step" {
+test "gravity flies for just the span's time, whatever the step" {
   empty_space = Gravity { mu: 0.0, step: each(1, 5, 11, 12, 13, Int.max_value()) }
   expect empty_space.fly(on_line(1.0, 2.0), Span { from: 100, to: 112 }, to_the_end)
     == on_line(25.0, 2.0)
 }
 
-test "in empty space it flies in a straight line, wherever it starts and in any unit of length" {
+test "in empty space a flight is a straight line, wherever it starts and in any unit of length" {
   unit = (2.0).powi(each(-600, 0, 600))
   x = F64(each(-12..=12)) * unit
   speed = F64(each(-2..=2)) * unit
@@ -37,12 +37,12 @@ test "in empty space it flies in a straight line, wherever it starts and in any 
     == on_line(x + 6.0 * speed, speed)
 }
 
-test "it gives no state where its arithmetic breaks down" {
+test "gravity gives no state where its arithmetic breaks down" {
   start = each(on_line(0.0), on_line(1e308, 1e308))
   expect Gravity { mu: earth_mu, step: 10 }.fly(start, Span { from: 0, to: 10 }, to_the_end) is none
 }
 
-test "it can be stopped partway, however long the span is" {
+test "a flight by gravity can be stopped partway, however long the span is" {
   endless = Span { from: 0, to: Int.max_value() }
   var checks = 0
   end = Gravity { mu: 0.0, step: 1 }.fly(on_line(1.0), endless, () => {

@@ -8,7 +8,8 @@ import ./joins { Mismatch }
 import ./messages { Answer, Request }
 import ./report { Report }
 import ./samples {
-  Detailed, Few, Unwanted, coasting, coasting_json, faint_mass_json, no_gravity_json, on_line,
+  Detailed, Few, Unwanted, coasting, coasting_json, faint_mass_json, first_pass, no_gravity_json,
+  on_line,
 }
 
 // Takes a minute over each slice, and knows of an engine that adds 1 to the speed as the slice
@@ -80,7 +81,7 @@ test "at the round limit, the open joins are reported" with scenarios {
   })
 }
 
-test "the jobs run side by side" with scenarios {
+test "--jobs sets how many slices run side by side" with scenarios {
   with_flight(coasting_json, () => {
     (jobs, time) = each((1, 4m), (2, 2m), (4, 1m))
     began = Clock.monotonic()
@@ -408,7 +409,7 @@ test "however far a flight settles, the run prints its report and exits with its
   plan = Flight { ..coasting(), duration: slices * seconds_each, slices }
   limits = Limits { jobs: 1, attempts: 1 }
   with Calculator = Detailed { fails_from }, RoughCalculator = Unwanted {} {
-    var path = trajectory.rough_pass(plan, attempts: 1)
+    var path = first_pass(plan)
     ending = parareal.solve(edit path, limits)
     expect compute(plan, limits) == exit_code(ending.outcome)
     expect Stdout.write_unbuffered.calls.flat_map(call => copy call.args.data)

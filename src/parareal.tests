@@ -4,10 +4,10 @@ import ./flight { Flight }
 import ./gravity { Gravity }
 import ./joins { Tolerance }
 import ./samples {
-  Scaling, Unwanted, earth_mu, on_circle, on_line, place_of, to_the_end, without_gravity,
+  Scaling, Unwanted, earth_mu, end_at, first_pass, on_circle, on_line, place_of, to_the_end,
+  without_gravity,
 }
 import ./state { State }
-import ./trajectory { rough_pass }
 
 // Knows a slightly heavier Earth than the rough pass does, and takes shorter steps.
 fn accurate_end(request: Request) -> State {
@@ -38,18 +38,13 @@ with Calculator = FakeCalculator {}, RoughCalculator = Unwanted {}
 
 // A flight of about one turn.
 fn orbit(slices: Positive, tolerance: F64 = 1e-6) -> Trajectory {
-  rough_pass(
-    Flight {
-      start: on_circle(0),
-      duration: 6000,
-      slices,
-      gravity: Gravity { mu: earth_mu, step: 60 },
-      tolerance: Tolerance { position: tolerance, velocity: tolerance / 1000.0 },
-    },
-    attempts: 1,
-  ) catch _ {
-    panic("the orbit doesn't break down")
-  }
+  first_pass(Flight {
+    start: on_circle(0),
+    duration: 6000,
+    slices,
+    gravity: Gravity { mu: earth_mu, step: 60 },
+    tolerance: Tolerance { position: tolerance, velocity: tolerance / 1000.0 },
+  })
 }
 
 // The plain way to get the settled end: one slice after another, with no guesses.
@@ -94,8 +89,7 @@ test "a settled slice isn't sent again" {
 
 test "a slice that has a result isn't sent again, even if it isn't settled" {
   var path = orbit(4)
-  request = path.slices[2].request
-  expect path.record(2, Answer { request, end: accurate_end(request) })
+  end_at(edit path, 2, accurate_end(path.slices[2].request))
   _ = solve(edit path, Limits { jobs: 1, attempts: 1, max_rounds: 1 })
   expect Calculator.calculate.calls.map(call => call.args.request.span.from) == [0, 1500, 4500]
 }
@@ -132,7 +126,7 @@ test "a slice that never gets its own result ends the run, with the earlier ones
   expect path.settled == 3 and path.settled_end() == serial_end(path)
 }
 
-test "the other calls are dropped once nothing more can settle"
+test "the other calls are dropped once the first unsettled slice has failed"
     with Calculator = FakeCalculator { trouble: :always_fails } {
   var path = orbit(100)
   began = Clock.monotonic()
@@ -141,7 +135,7 @@ test "the other calls are dropped once nothing more can settle"
   expect Clock.monotonic() - began < 1m
 }
 
-test "they're dropped in a later round too, but never for a slice whose start is a guess"
+test "a slice's failure drops the other calls only in a round where it's the first unsettled one"
     with Calculator = FakeCalculator { trouble: :always_fails, trouble_at: 1000 } {
   sim.set_max_delay(0ms)
   var path = orbit(6, tolerance: 0.0)
@@ -186,18 +180,13 @@ Creeping is Calculator {
 }
 
 fn resting(slices: Positive, seconds_each: Positive) -> Trajectory {
-  rough_pass(
-    Flight {
-      start: on_line(1.0),
-      duration: slices * seconds_each,
-      slices,
-      gravity: Gravity { mu: 0.0, step: seconds_each },
-      tolerance: Tolerance { position: 0.0, velocity: 0.0 },
-    },
-    attempts: 1,
-  ) catch _ {
-    panic("nothing breaks down in empty space")
-  }
+  first_pass(Flight {
+    start: on_line(1.0),
+    duration: slices * seconds_each,
+    slices,
+    gravity: Gravity { mu: 0.0, step: seconds_each },
+    tolerance: Tolerance { position: 0.0, velocity: 0.0 },
+  })
 }
 
 test "a flight of over six years settles in two rounds" with Calculator = Creeping {} {
@@ -324,7 +313,7 @@ test "whatever fails, the settled part is what a serial run gives" {
 
 test "however wrong the rough calculator is, and whatever fails, the settled part is exact"
     with Calculator = Creeping {}, RoughCalculator = Scaling { factor: each(0.0, -7.0, 1e60) } {
-  var path = rough_pass(without_gravity(5), attempts: 1)
+  var path = first_pass(without_gravity(5))
   ending = simulate(() => solve(edit path, Limits { jobs: 3, attempts: 1 }))
   expect path.settled_end() == on_line(F64(1 + path.settled))
   expect ending.outcome == if path.settled == 5 { :settled } else { :calculator_failed }
@@ -415,12 +404,12 @@ test "a run with a rough calculator agrees with a plain model" (
 ) {
   // A first pass that fails would leave nothing to compare.
   reliable = Ruled { rules: rough.map(rule => Rule { ..rule, fails_on: none }) }
-  var path = with RoughCalculator = reliable { rough_pass(without_gravity(7), attempts: 1) }
+  var path = with RoughCalculator = reliable { first_pass(without_gravity(7)) }
 
   with Calculator = Ruled { rules: accurate }, RoughCalculator = Ruled { rules: rough } {
     ending = solve(edit path, Limits { jobs: 1, attempts: 1, max_rounds })
     course = Course {
-      starts: path.slices.map(slice => slice.request.start.position.x),
+      starts: samples.starts(path),
       rounds: ending.rounds,
       asked: RoughCalculator.estimate.calls.map(call => place_of(call.args.request)),
     }

@@ -23,7 +23,7 @@ fn reply_from(
 
 fn printing(output: Str) -> Script { Script { steps: [:read_to_end, :stdout(output)] } }
 
-test "the request goes to its input, and the answer comes from its output" {
+test "the request goes to a program's input, and the answer comes from its output" {
   expect reply_from(printing(answer_json))
     == :answered(Answer { request: request(), end: on_line(6.1, 2.0) })
   expect Exec.stdin_of(0) == "{request_json}\n"
@@ -115,7 +115,7 @@ fn reply_with_waypoints(times: [Int]) -> Calculator.calculate {
   reply_from(printing(answer_json.replace(`"steps":30`, "\"waypoints\":[{points}]")))
 }
 
-test "waypoints are read" {
+test "an answer's waypoints are read" {
   expect reply_with_waypoints([4, 5]) is :answered(answer)
     and answer.waypoints.map(point => point.at) == [4, 5]
 }
@@ -192,7 +192,7 @@ test "a time is judged by its exact value, however it's written" (
   expect time_read(field, spelling.of(second, "0".repeat(places) + "1")) == "must be a whole number"
 }
 
-test "so is one at the extremes, and what isn't a number is no time" {
+test "a time at the extremes is judged by its exact value, and what isn't a number is refused" {
   (written, expected) = each(
     ("-0.0e5", "0"),
     ("0e999999999999999999999", "0"),

@@ -3,18 +3,16 @@ import ./calculator { Calculator, RoughCalculator }
 import ./flight { Flight }
 import ./messages { Answer }
 import ./parareal { Limits }
-import ./samples { Detailed, Few, Unwanted, coasting, on_line }
-import ./trajectory { rough_pass }
+import ./samples {
+  Detailed, Few, Unwanted, coasting, end_at, end_first_slices_at, first_pass, on_line,
+}
 
 with RoughCalculator = Unwanted {}, Stdout, Console = FakeStdout.new()
 
 // The report on the sample flight, when its first slices have these ends.
 fn report_with(ends: [F64]) -> Report {
-  var path = rough_pass(coasting(), attempts: 1) catch _ { panic("coasting doesn't break down") }
-  for index, x in ends {
-    expect path.record(index, Answer { request: path.slices[index].request, end: on_line(x, 2.0) })
-  }
-
+  var path = first_pass(coasting())
+  end_first_slices_at(edit path, ends, speed: 2.0)
   of(path, Ending { outcome: if path.is_settled() { :settled } else { :interrupted }, rounds: 1 })
 }
 
@@ -35,14 +33,14 @@ test "what isn't known is written as null" {
 }
 
 test "a mismatch that's too large for a float is written as Infinity" {
-  var path = rough_pass(Flight { ..coasting(), start: on_line(-1e308) }, attempts: 1)
-  expect path.record(0, Answer { request: path.slices[0].request, end: on_line(1e308) })
+  var path = first_pass(Flight { ..coasting(), start: on_line(-1e308) })
+  end_at(edit path, 0, on_line(1e308))
   expect json.encode(of(path, Ending { outcome: :round_limit, rounds: 1 }).joins[0])
     == `{"at":3,"mismatch":{"position":"Infinity","velocity":0}}`
 }
 
 test "a leg has the waypoints of its result" {
-  var path = rough_pass(coasting(), attempts: 1)
+  var path = first_pass(coasting())
   waypoints: List<Waypoint> = [Waypoint { at: 4, state: on_line(9.0, 2.0) }]
   expect path.record(1, Answer { request: path.slices[1].request, end: on_line(13.0), waypoints })
   report = of(path, Ending { outcome: :interrupted, rounds: 1 })
@@ -56,8 +54,7 @@ test "a state is written with all of its digits" (state: State) {
 // Expects the bytes that the JSON library gives for the whole report, with no more of them held for
 // one write than a small buffer and a slice.
 fn expect_printed_in_pieces(slices: Int, seconds_each: Int, fails_from: u16?) {
-  var path =
-    rough_pass(Flight { ..coasting(), duration: slices * seconds_each, slices }, attempts: 1)
+  var path = first_pass(Flight { ..coasting(), duration: slices * seconds_each, slices })
   ending = with Calculator = Detailed { fails_from } {
     parareal.solve(edit path, Limits { jobs: 1, attempts: 1 })
   }

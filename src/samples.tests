@@ -1,4 +1,4 @@
-// Values that several modules' tests use.
+// The values, fake calculators and helpers that several modules' tests use.
 import sim
 import vectors { vec3 }
 import ./calculator { Calculator, Exit, RoughCalculator }
@@ -6,6 +6,7 @@ import ./flight { Flight }
 import ./joins { Tolerance }
 import ./messages { Answer, Request, Waypoint }
 import ./state { State }
+import ./trajectory { Trajectory }
 
 pub const earth_mu = 398_600.4418  // km³/s²
 
@@ -66,6 +67,31 @@ pub fn without_gravity(slices: Int) -> Flight {
     gravity: none,
     tolerance: Tolerance { position: 0.0, velocity: 0.0 },
   }
+}
+
+// The path after a first pass that's known to succeed.
+pub fn first_pass(plan: Flight) -> Trajectory {
+  trajectory.rough_pass(plan, attempts: 1) catch _ { panic("the sample doesn't break down") }
+}
+
+// The x that each slice starts from.
+pub fn starts(path: Trajectory) -> List<F64> {
+  path.slices.map(slice => slice.request.start.position.x)
+}
+
+// The x of the rough end that each slice remembers.
+pub fn rough_ends(path: Trajectory) -> List<F64?> {
+  path.slices.map(slice => slice.rough?.end.position.x)
+}
+
+// Records a slice's result, from the state that it now starts at.
+pub fn end_at(edit path: Trajectory, index: Int, end: State) {
+  expect path.record(index, Answer { request: path.slices[index].request, end })
+}
+
+// Records that the first slices end at these places, and at this speed.
+pub fn end_first_slices_at(edit path: Trajectory, places: [F64], speed: F64) {
+  for index, x in places { end_at(edit path, index, on_line(x, speed)) }
 }
 
 // When a request's slice begins, and the x that it starts from.
