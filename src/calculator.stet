@@ -4,86 +4,64 @@ import system
 import tasks
 import ./messages { Answer, Request }
 import ./numbers { Positive }
-import ./spans { Span }
 import ./state { State }
 
 const first_pause = 500ms
 const longest_pause = 10s
 
-// An attempt that exited with an error or crashed: a line that says so, and all that's kept of its
-// standard error.
-pub data Exit { summary: Text, errors: Text }
+// Why an attempt gave no answer that can be used. If it exited with an error or crashed, `errors`
+// is all that's kept of its standard error.
+pub data Problem { reason: Text, errors: Text = "" }
+
+// What comes of one attempt, by either calculator.
+pub type Reply = answered(Answer) | failed(Problem)
 
 pub port Calculator {
-  calculate(request: Request) within forever -> answered(Answer) | exited(Exit) | failed(Text)
+  calculate(request: Request) within forever -> Reply
 }
 
 // It's a port of its own, so that nothing which it says can pass for the accurate one's answer.
 pub port RoughCalculator {
-  estimate(request: Request) within forever -> answered(Answer) | exited(Exit) | failed(Text)
+  estimate(request: Request) within forever -> Reply
 }
 
 // A rough end, which keeps the request that it was computed from. Only `ask_rough` makes one.
 pub type Estimate { pub readonly request: Request, pub readonly end: State }
 
-pub type Problem = exited(Exit) | failed(Text) | wrong_request | no_answer
-
-pub Problem is Shown {
-  fn text(self) -> LogLine {
-    match self {
-      :exited(exit) => system.unquoted_line(exit.summary)
-      :failed(reason) => system.unquoted_line(reason)
-      :wrong_request => "its answer is for another span or another starting state"
-      :no_answer => "it didn't answer"
+// Takes the answer from a reply, if there was one and it's for this request. Otherwise it fails,
+// and logs why unless the task is canceled.
+fn answer_in(take reply: Reply?, request: Request, name: LogLine) -> Answer {
+  problem = match take reply {
+    some(:answered(answer)) if answer.request == request => return answer
+    some(:answered(_)) => Problem {
+      reason: "its answer is for another span or another starting state",
     }
+    some(:failed(problem)) => problem
+    none => Problem { reason: "it didn't answer" }
   }
-}
 
-pub fn Problem.errors(self) -> Str {
-  if self is :exited(exit) { exit.errors } else { "" }
-}
+  if not tasks.is_canceled() {
+    reason = system.unquoted_line(problem.reason)
+    Log.line("{name} failed on seconds {request.span.from} to {request.span.to}: {reason}")
+  }
 
-fn checked(take answer: Answer, request: Request) -> Answer {
-  if answer.request == request { answer } else { fail Problem.wrong_request }
+  fail problem
 }
 
 fn ask_once(request: Request) -> Answer {
   claim if succeeds { result.request == request }
 
-  match Calculator.calculate(request) {
-    :answered(answer) => checked(answer, request)
-    :exited(exit) => fail Problem.exited(exit)
-    :failed(reason) => fail Problem.failed(reason)
-    :timed_out | :canceled | :malformed => fail Problem.no_answer
-  }
-}
-
-fn ask_rough_once(request: Request) -> Answer {
-  match RoughCalculator.estimate(request) {
-    :answered(answer) => checked(answer, request)
-    :exited(exit) => fail Problem.exited(exit)
-    :failed(reason) => fail Problem.failed(reason)
-    :timed_out | :canceled | :malformed => fail Problem.no_answer
-  }
+  reply = if Calculator.calculate(request) is :ok(given) { some(given) } else { none }
+  answer_in(reply, request, "the calculator")
 }
 
 // Fails with the last attempt's problem if the task is canceled, or if no attempt gives a result.
-// Each failure is logged.
-fn first_answer(
-  name: LogLine,
-  span: Span,
-  attempts: Positive,
-  attempt: fn() -> Answer fails Problem,
-) -> Answer {
+fn first_answer(attempts: Positive, attempt: fn() -> Answer fails Problem) -> Answer {
   var pauses = backoff.Backoff.new(attempts, first_pause, longest_pause)
   loop {
-    answer = attempt() catch problem {
-      if tasks.is_canceled() { fail problem }
-      Log.line("{name} failed on seconds {span.from} to {span.to}: {problem}")
+    return attempt() catch problem {
       if pauses.wait() { continue } else { fail problem }
     }
-
-    return answer
   }
 }
 
@@ -103,14 +81,14 @@ pub fn ask(request: Request, attempts: Positive) -> Answer {
 
   // It returns the calculator's own answer, and never drops one that's for this request.
   claim if succeeds {
-    any Calculator.calculate(_) returned :answered(given) { identical(given, result) }
+    any Calculator.calculate(_) returned :ok(:answered(given)) { identical(given, result) }
   }
 
   claim every Calculator.calculate(_) returned reply {
-    if reply is :answered(given) and given.request == request { succeeds }
+    if reply is :ok(:answered(given)) and given.request == request { succeeds }
   }
 
-  first_answer("the calculator", request.span, attempts, () => ask_once(request))
+  first_answer(attempts, () => ask_once(request))
 }
 
 pub fn ask_rough(request: Request, attempts: Positive) -> Estimate {
@@ -123,13 +101,15 @@ pub fn ask_rough(request: Request, attempts: Positive) -> Estimate {
 
   // It returns the end that the rough calculator gave for this very request.
   claim if succeeds {
-    any RoughCalculator.estimate(_) returned :answered(given) {
+    any RoughCalculator.estimate(_) returned :ok(:answered(given)) {
       given.request == request and identical(given.end, result.end)
     }
   }
 
-  answer =
-    first_answer("the rough calculator", request.span, attempts, () => { ask_rough_once(request) })
+  answer = first_answer(attempts, () => {
+    reply = if RoughCalculator.estimate(request) is :ok(given) { some(given) } else { none }
+    answer_in(reply, request, "the rough calculator")
+  })
 
   Estimate { request: answer.request, end: answer.end }
 }

@@ -8,8 +8,8 @@ import ./state { State }
 import ./stopping
 import ./trajectory { Guess, Slice, Trajectory, keeps_settled_part, next_starts_exactly }
 
-// Moves an end as far as the rough end has moved. The rough calculator only supplies that
-// difference, so most of its error cancels.
+// Moves an end as far as the rough end has moved. Only that difference is used, so most of the
+// rough ends' error cancels.
 fn shifted(end: State, before: State, after: State) -> State? {
   State.if_finite(
     end.position + (after.position - before.position),
@@ -19,14 +19,15 @@ fn shifted(end: State, before: State, after: State) -> State? {
 
 // Estimates where a slice ends if it starts from `new_start`, given that it ends at `end` when it
 // starts as `request` says. A signal can cut the work short, since one slice may take minutes.
-fn moved_end(gravity: Gravity, request: Request, end: State, new_start: State) -> State? {
+fn end_by_gravity(gravity: Gravity, request: Request, end: State, new_start: State) -> State? {
   before = try gravity.fly(request.start, request.span, tasks.yield_now)
   after = try gravity.fly(new_start, request.span, tasks.yield_now)
   shifted(end, before, after)
 }
 
-// The same, by the rough end that the slice remembers and the one from its new start.
-fn estimated_end(slice: Slice, end: State, guess: Guess) -> State? {
+// Estimates where a slice ends if it starts as `guess` says, by the rough end that the slice
+// remembers and the one from its new start.
+fn end_by_rough_calculator(slice: Slice, end: State, guess: Guess) -> State? {
   // Both rough ends are this slice's: one from its old start, and one from its new start.
   proved require if slice.rough is some(estimate) { estimate.request == slice.request }
   proved require guess.is_for(slice)
@@ -57,10 +58,10 @@ fn better_starts(path: Trajectory, attempts: Positive) -> List<Guess> {
 
     var guess = Guess { start }
     moved = if path.plan.gravity is some(gravity) {
-      moved_end(gravity, slice.request, end, start)
+      end_by_gravity(gravity, slice.request, end, start)
     } else {
       guess.rough = new_estimate(slice, start, attempts)
-      estimated_end(slice, end, guess)
+      end_by_rough_calculator(slice, end, guess)
     }
 
     guesses.push(guess)

@@ -13,7 +13,7 @@ import ./calculator { Calculator, RoughCalculator }
 import ./flight { Flight }
 import ./numbers { Positive }
 import ./parareal { Limits, Outcome }
-import ./program { Program, Rough }
+import ./program { Program }
 import ./report
 import ./stopping
 import ./trajectory
@@ -119,6 +119,11 @@ fn main() -> u8 {
     }
   }
 
+  // A rough calculator is only asked if one was named.
+  claim before calculator.ask_rough(_, _) {
+    any cli.read<Options>(_, _, _, _, _) returned given { given.rough is not none }
+  }
+
   // The accurate calculator isn't asked unless the first rough pass has got through.
   claim before calculator.ask(_, _) { trajectory.rough_pass returned _ }
 
@@ -160,21 +165,22 @@ fn main() -> u8 {
   }
 
   command = exec.any_program(options.calculator.setting(), options.arguments)
-  outside = Program {
+  accurate = Program {
     command,
     timeout: options.timeout else forever,
     max_answer_bytes: options.max_answer_bytes,
   }
 
-  var rough = Rough { program: none }
-  if options.rough is some(name) {
+  rough = if options.rough is some(name) {
     words = options.rough_arguments.map(word => word.text())
-    rough.program = Program { ..outside, command: exec.any_program(name.setting(), words) }
+    Program { ..accurate, command: exec.any_program(name.setting(), words) }
+  } else {
+    copy accurate  // The port needs a provider, but is proved never to be called.
   }
 
   // A signal stops the calculators, and what has settled so far is still printed.
   (code, received) = stopping.until_stopped(() => {
-    with Calculator = outside, RoughCalculator = rough { compute(plan, limits) }
+    with Calculator = accurate, RoughCalculator = rough { compute(plan, limits) }
   })
 
   // Ending by the signal would hide that the report was lost.

@@ -21,11 +21,11 @@ pub type Outcome = settled | round_limit | calculator_failed | interrupted
 pub data Ending { outcome: Outcome, rounds: Int, errors: Text = "" }
 
 // A result, and the index of the slice that it's for.
-data Reply { index: Int, answer: Answer }
+data SliceResult { index: Int, answer: Answer }
 
 // What one job got done in a round. Only the first job works on the first unsettled slice, and has
 // its result or its last attempt's errors.
-data Work { first: Answer? = none, errors: Text = "", later: List<Reply> = [] }
+data Work { first: Answer? = none, errors: Text = "", later: List<SliceResult> = [] }
 
 // The calculator was asked for the first unsettled slice, from its present start and with all of
 // its attempts, and gave no result.
@@ -58,23 +58,23 @@ fn take_turn(request: Request, turn: Turn, attempts: Positive) -> Answer? {
 
 // Works on whichever later slice has its turn. It may end once the line is empty, since a job that
 // puts a slice back is then free to take it again.
-fn take_turns(path: Trajectory, attempts: Positive) -> List<Reply> {
-  claim every reply in result { was_given(reply.answer) }
+fn take_turns(path: Trajectory, attempts: Positive) -> List<SliceResult> {
+  claim every found in result { was_given(found.answer) }
 
-  var replies = List<Reply>()
+  var results = List<SliceResult>()
   while not tasks.is_canceled() {
     match Turns.next(Clock.monotonic()) {
       :ready(turn) => {
         slice = path.slices.get(turn.index) else panic("only slices get turns")
         answer = take_turn(slice.request, turn, attempts) else continue
-        replies.push(Reply { index: turn.index, answer })
+        results.push(SliceResult { index: turn.index, answer })
       }
       :wait(time) => _ = tasks.sleep(time)
       :done => break
     }
   }
 
-  replies
+  results
 }
 
 // The first unsettled slice keeps its job while it pauses, so that nothing can delay its attempts.
@@ -90,7 +90,7 @@ fn first_job(path: Trajectory, attempts: Positive) -> Work {
     // A later slice may fail just because its start is a poor guess, and the next round mends
     // that. But this one's start is final, and nothing can settle without it.
     tasks.cancel_siblings()
-    return Work { errors: problem.errors() }
+    return Work { errors: problem.errors }
   }
 
   Work { first, later: take_turns(path, attempts) }
@@ -125,7 +125,7 @@ fn refine(edit path: Trajectory, limits: Limits) -> Text {
   }
 
   prove every work in jobs {
-    every reply in work.later { was_given(reply.answer) }
+    every found in work.later { was_given(found.answer) }
   }
 
   prove if jobs[0].first is some(answer) { was_given(answer) }
@@ -136,10 +136,10 @@ fn refine(edit path: Trajectory, limits: Limits) -> Text {
   for work in jobs {
     invariant keeps_starts_and_settled_part(after_first, path)
 
-    for reply in work.later {
+    for found in work.later {
       invariant keeps_starts_and_settled_part(after_first, path)
 
-      record(edit path, reply.index, reply.answer)
+      record(edit path, found.index, found.answer)
     }
   }
 

@@ -1,11 +1,11 @@
 import sim
-import ./calculator { Exit, RoughCalculator }
+import ./calculator { Problem, RoughCalculator }
 import ./flight { Flight }
 import ./gravity { Gravity }
 import ./joins { Tolerance }
 import ./samples {
-  Scaling, Unwanted, earth_mu, end_at, first_pass, on_circle, on_line, place_of, to_the_end,
-  without_gravity,
+  Scaling, Unwanted, earth_mu, end_at, first_pass, no_license, on_circle, on_line, place_of,
+  to_the_end, without_gravity,
 }
 import ./state { State }
 
@@ -24,13 +24,13 @@ FakeCalculator is Calculator {
   fn calculate(edit self, request: Request) -> Calculator.calculate {
     if request.span.from == @trouble_at and @trouble is some(trouble) {
       if trouble is :fails_once { @trouble = none }
-      if trouble is not :stale { return :failed("no license") }
+      if trouble is not :stale { return :ok(:failed(no_license)) }
       other = Request { ..request, start: on_circle(1) }
-      return :answered(Answer { request: other, end: accurate_end(other) })
+      return :ok(:answered(Answer { request: other, end: accurate_end(other) }))
     }
 
     Sim.delay(60_000)
-    :answered(Answer { request, end: accurate_end(request) })
+    :ok(:answered(Answer { request, end: accurate_end(request) }))
   }
 }
 
@@ -153,7 +153,10 @@ test "a run ends with an attempt's errors only if that attempt ended it" {
   (time, outcome, errors) =
     each((1m, Outcome.calculator_failed, "second"), (100ms, Outcome.interrupted, ""))
   for written in ["first", "second"][..if outcome is :interrupted { 1 } else { 2 }] {
-    Calculator.calculate.answer_next(:exited(Exit { summary: "it crashed", errors: written }))
+    Calculator.calculate.answer_next(:ok(:failed(Problem {
+      reason: "it crashed",
+      errors: written,
+    })))
   }
 
   var path = orbit(1)
@@ -175,7 +178,7 @@ data Creeping {}
 
 Creeping is Calculator {
   fn calculate(self, request: Request) -> Calculator.calculate {
-    :answered(Answer { request, end: on_line(request.start.position.x + 1.0) })
+    :ok(:answered(Answer { request, end: on_line(request.start.position.x + 1.0) }))
   }
 }
 
@@ -198,14 +201,10 @@ test "a flight of over six years settles in two rounds" with Calculator = Creepi
 
 test "slices that fail at once don't wait for each other's pauses" with Calculator = Creeping {} {
   var path = resting(200, 1)
-  Calculator.calculate.answer_next(:answered(Answer {
-    request: path.slices[0].request,
-    end: on_line(2.0),
-  }))
+  first = Answer { request: path.slices[0].request, end: on_line(2.0) }
+  Calculator.calculate.answer_next(:ok(:answered(first)))
 
-  for _ in 0..3 * 199 {
-    Calculator.calculate.answer_next(:failed("it hit the ground"))
-  }
+  for _ in 0..3 * 199 { Calculator.calculate.answer_next(:ok(:failed(no_license))) }
 
   began = Clock.monotonic()
   _ = solve(edit path, Limits { jobs: 4, attempts: 3, max_rounds: 1 })
@@ -230,9 +229,9 @@ Timed is Calculator {
     @attempts.push(Attempt { slice, began, ends: began + 300ms * habit.length })
     Sim.delay(300 * habit.length)
     if is_failure {
-      :failed("no license")
+      :ok(:failed(no_license))
     } else {
-      :answered(Answer { request, end: on_line(1.0) })
+      :ok(:answered(Answer { request, end: on_line(1.0) }))
     }
   }
 }
@@ -340,13 +339,13 @@ fn Ruled.answer(self, request: Request) -> Answer? {
 
 Ruled is Calculator {
   fn calculate(self, request: Request) -> Calculator.calculate {
-    :answered(@answer(request) else return :failed("no license"))
+    :ok(:answered(@answer(request) else return :ok(:failed(no_license))))
   }
 }
 
 Ruled is RoughCalculator {
   fn estimate(self, request: Request) -> RoughCalculator.estimate {
-    :answered(@answer(request) else return :failed("no license"))
+    :ok(:answered(@answer(request) else return :ok(:failed(no_license))))
   }
 }
 

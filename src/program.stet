@@ -4,7 +4,7 @@ import exec
 import json
 import tasks
 import unix { Process, ProcessControl, SignalKind }
-import ./calculator { Calculator, Exit, RoughCalculator }
+import ./calculator { Calculator, Problem, Reply, RoughCalculator }
 import ./messages { Answer, Request }
 import ./numbers { Positive }
 
@@ -19,53 +19,36 @@ pub const default_max_answer_bytes = 256 << 20
 pub data Program { command: Command, timeout: Duration, max_answer_bytes: Positive }
 
 type TooLong {}
-type Reply = answered(Answer) | exited(Exit) | failed(Text)
 
+// In either role, it passes on the answer that it read, and never reads one that's over the limit.
 pub Program is Calculator {
   fn calculate(self, request: Request) -> Calculator.calculate {
-    // The answer is passed on just as it was read, so the request in it is the program's own.
-    claim if result is :answered(answer) {
-      any json.decode_strict<Answer>(_, _, _) returned given { identical(given, answer) }
-    }
-
-    // No answer is read from more output than the limit allows.
+    claim if result is :ok(:answered(answer)) { was_read(answer) }
     claim before json.decode_strict<Answer>(source, _, _) { source.size <= @max_answer_bytes }
 
-    match @isolated_attempt(request) {
-      :answered(answer) => :answered(answer)
-      :exited(exit) => :exited(exit)
-      :failed(reason) => :failed(reason)
-    }
+    :ok(@reply_to(request))
   }
 }
 
-// The rough calculator, if one was named. It's run, limited and read just as the accurate one is.
-pub data Rough { program: Program? }
-
-pub Rough is RoughCalculator {
+pub Program is RoughCalculator {
   fn estimate(self, request: Request) -> RoughCalculator.estimate {
-    claim if result is :answered(answer) {
-      any json.decode_strict<Answer>(_, _, _) returned given { identical(given, answer) }
-    }
+    claim if result is :ok(:answered(answer)) { was_read(answer) }
+    claim before json.decode_strict<Answer>(source, _, _) { source.size <= @max_answer_bytes }
 
-    claim before json.decode_strict<Answer>(source, _, _) {
-      @program is some(named) and source.size <= named.max_answer_bytes
-    }
-
-    program = @program else return :failed("none was named")
-    match program.isolated_attempt(request) {
-      :answered(answer) => :answered(answer)
-      :exited(exit) => :exited(exit)
-      :failed(reason) => :failed(reason)
-    }
+    :ok(@reply_to(request))
   }
 }
 
-// Many attempts together can fill the memory, though each is within the limit. One that's isolated
-// is then stopped, and the run goes on.
-fn Program.isolated_attempt(self, request: Request) -> Reply {
+// The answer is just as it was read, so the request in it is the program's own.
+spec fn was_read(answer: Answer) -> Bool {
+  any json.decode_strict<Answer>(_, _, _) returned given { identical(given, answer) }
+}
+
+fn Program.reply_to(self, request: Request) -> Reply {
+  // Many attempts together can fill the memory, though each is within the limit. One that's
+  // isolated is then stopped, and the run goes on.
   tasks.isolated(() => @attempt(request)) catch stop {
-    :failed(if stop.reason == :memory { "there's no memory left for its answer" } else { "{stop}" })
+    failure(if stop.reason == :memory { "there's no memory left for its answer" } else { "{stop}" })
   }
 }
 
@@ -89,39 +72,41 @@ fn Program.attempt(self, request: Request) -> Reply {
   ) catch e {
     return match e {
       TooLong(_) =>
-        :failed("its answer is longer than {@max_answer_bytes} bytes (see --max-answer-bytes)")
+        failure("its answer is longer than {@max_answer_bytes} bytes (see --max-answer-bytes)")
       exec.RunError(error) => describe_error(error)
     }
   }
 
-  if run.output_if_ok() is none { return :exited(describe_failure(run)) }
+  if run.output_if_ok() is none { return :failed(describe_exit(run)) }
 
   // A calculator may add fields of its own, such as its step count.
   answer = json.decode_strict<Answer>(output, ignores_unknown_names: true) catch e {
-    return :failed("its answer can't be read: {e}")
+    return failure("its answer can't be read: {e}")
   }
 
   :answered(answer)
 }
 
+fn failure(take reason: Text) -> Reply { :failed(Problem { reason }) }
+
 fn describe_error(error: exec.RunError) -> Reply {
   match error.reason {
-    :exited(_) | :killed(_) => :exited(describe_failure(error.result))
-    :output_incomplete => :failed("it left a process running")
-    else => :failed("{error}")
+    :exited(_) | :killed(_) => :failed(describe_exit(error.result))
+    :output_incomplete => failure("it left a process running")
+    else => failure("{error}")
   }
 }
 
 // Says how the program ended, with the last line of its errors, which usually has the reason.
-fn describe_failure(run: exec.RunResult) -> Exit {
+fn describe_exit(run: exec.RunResult) -> Problem {
   ending = match run.status {
     :killed(signal) => "it was killed by signal {signal}"
     else => "it exited with code {run.code()}"
   }
 
   errors = run.error.utf8_lossy()
-  summary = if errors.trim().lines().last() is some(line) { "{ending}: {line}" } else { ending }
-  Exit { summary, errors }
+  reason = if errors.trim().lines().last() is some(line) { "{ending}: {line}" } else { ending }
+  Problem { reason, errors }
 }
 
 // Returns whether the signal was sent. This is here since no other module may signal a process.

@@ -12,13 +12,15 @@ fn request() -> Request {
   Request { span: Span { from: 3, to: 6 }, start: on_line(0.1, 2.0) }
 }
 
-fn reply_from(
-  script: Script,
-  max_answer_bytes: Positive = default_max_answer_bytes,
-) -> Calculator.calculate {
+fn calc(max_answer_bytes: Positive) -> Program {
+  Program { command: "calc", timeout: forever, max_answer_bytes }
+}
+
+fn reply_from(script: Script, max_answer_bytes: Positive = default_max_answer_bytes) -> Reply {
   Exec.register("calc", script)
-  program = Program { command: "calc", timeout: forever, max_answer_bytes }
-  with Calculator = program { Calculator.calculate(request()) }
+  ended = with Calculator = calc(max_answer_bytes) { Calculator.calculate(request()) }
+  :ok(reply) = ended else panic("a program answers or fails")
+  reply
 }
 
 fn printing(output: Str) -> Script { Script { steps: [:read_to_end, :stdout(output)] } }
@@ -35,8 +37,8 @@ test "the answer of a program that fails isn't used" {
     :stdout(answer_json),
     :stderr("step 1\nno license\n"),
   ]
-  expect reply_from(Script { code: 7, steps }) == :exited(Exit {
-    summary: "it exited with code 7: no license",
+  expect reply_from(Script { code: 7, steps }) == :failed(Problem {
+    reason: "it exited with code 7: no license",
     errors: "step 1\nno license\n",
   })
 }
@@ -46,11 +48,11 @@ test "only the end of a program's errors is kept, however much it writes there" 
   steps: List<exec.ScriptStep> = [:read_to_end, :stderr(progress_bar), :stderr(": no license\n")]
   errors = (progress_bar + ": no license\n").last_bytes(4096)
   expect reply_from(Script { code: 7, steps })
-    == :exited(Exit { summary: "it exited with code 7: {errors.trim()}", errors })
+    == :failed(Problem { reason: "it exited with code 7: {errors.trim()}", errors })
 }
 
-fn too_long(limit: Int) -> Calculator.calculate {
-  :failed("its answer is longer than {limit} bytes (see --max-answer-bytes)")
+fn too_long(limit: Int) -> Reply {
+  :failed(Problem { reason: "its answer is longer than {limit} bytes (see --max-answer-bytes)" })
 }
 
 // What a program may do before or after it prints a good answer.
@@ -106,11 +108,11 @@ test "an answer that's damaged or not finite isn't used" {
     answer_json.replace("6.1", `"NaN"`),
     answer_json.replace("6.1", "1e999"),
   )
-  expect reply_from(printing(output)) is :failed(reason)
-    and reason.starts_with("its answer can't be read: ")
+  expect reply_from(printing(output)) is :failed(problem)
+    and problem.reason.starts_with("its answer can't be read: ")
 }
 
-fn reply_with_waypoints(times: [Int]) -> Calculator.calculate {
+fn reply_with_waypoints(times: [Int]) -> Reply {
   points = times.map(at => "\{\"at\":{at},\"state\":{end_json}}").join(",")
   reply_from(printing(answer_json.replace(`"steps":30`, "\"waypoints\":[{points}]")))
 }
@@ -122,9 +124,9 @@ test "an answer's waypoints are read" {
 
 test "waypoints that would repeat a second or go back in time are refused" {
   (first, second) = each((3, 4), (5, 6), (4, 4), (5, 4))
-  expect reply_with_waypoints([first, second]) == :failed(
-    "its answer can't be read: the waypoints have to be in order, between the span's ends"
-  )
+  expect reply_with_waypoints([first, second]) == :failed(Problem {
+    reason: "its answer can't be read: the waypoints have to be in order, between the span's ends",
+  })
 }
 
 type TimeField = from | at | to
@@ -137,21 +139,15 @@ fn time_read(field: TimeField, written: Str) -> Text {
   points = if field is :at { "\{\"at\":{written},\"state\":{end_json}}" } else { "" }
   output = answer_json.replace(`"from":3,"to":6`, "\"from\":{from},\"to\":{to}")
   reply = reply_from(printing(output.replace(`"steps":30`, "\"waypoints\":[{points}]")))
-  program = Program {
-    command: "calc",
-    timeout: forever,
-    max_answer_bytes: default_max_answer_bytes,
+  with RoughCalculator = calc(default_max_answer_bytes) {
+    expect RoughCalculator.estimate(request()) == :ok(reply)
   }
 
-  rough = with RoughCalculator = Rough { program } { RoughCalculator.estimate(request()) }
-
-  if reply is :failed(reason) {
-    expect rough == :failed(reason)
-    return reason.cut_text("{field}\": ").1 else reason
+  answer = match reply {
+    :answered(answer) => answer
+    :failed(problem) => return problem.reason.cut_text("{field}\": ").1 else problem.reason
   }
 
-  :answered(answer) = reply else panic("a program answers or fails")
-  expect rough == :answered(answer)
   match field {
     :from => "{answer.request.span.from}"
     :at => "{answer.waypoints[0].at}"

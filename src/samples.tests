@@ -1,7 +1,7 @@
 // The values, fake calculators and helpers that several modules' tests use.
 import sim
 import vectors { vec3 }
-import ./calculator { Calculator, Exit, RoughCalculator }
+import ./calculator { Calculator, Problem, RoughCalculator }
 import ./flight { Flight }
 import ./joins { Tolerance }
 import ./messages { Answer, Request, Waypoint }
@@ -97,6 +97,8 @@ pub fn end_first_slices_at(edit path: Trajectory, places: [F64], speed: F64) {
 // When a request's slice begins, and the x that it starts from.
 pub fn place_of(request: Request) -> (Int, F64) { (request.span.from, request.start.position.x) }
 
+pub const no_license = Problem { reason: "no license" }
+
 // A rough calculator that takes a second to multiply x.
 pub data Scaling { factor: F64, fails_at: List<(Int, F64)> = [] }
 
@@ -104,10 +106,10 @@ pub Scaling is RoughCalculator {
   fn estimate(self, request: Request) -> RoughCalculator.estimate {
     Sim.delay(1000)
     if @fails_at.has(place_of(request)) {
-      return :exited(Exit { summary: "it crashed", errors: "no license" })
+      return :ok(:failed(Problem { reason: "it crashed", errors: "no license" }))
     }
 
-    :answered(Answer { request, end: on_line(@factor * request.start.position.x) })
+    :ok(:answered(Answer { request, end: on_line(@factor * request.start.position.x) }))
   }
 }
 
@@ -125,11 +127,11 @@ pub data Detailed { fails_from: u16? }
 pub Detailed is Calculator {
   fn calculate(self, request: Request) -> Calculator.calculate {
     (from, to) = (request.span.from, request.span.to)
-    if @fails_from is some(second) and from >= second { return :failed("no license") }
+    if @fails_from is some(second) and from >= second { return :ok(:failed(no_license)) }
     waypoints = List.filled_by(to - from - 1, index => {
       Waypoint { at: from + 1 + index, state: on_line(F64(index) / 3.0) }
     })
 
-    :answered(Answer { request, end: on_line(F64(1 + 2 * to), 2.0), waypoints })
+    :ok(:answered(Answer { request, end: on_line(F64(1 + 2 * to), 2.0), waypoints }))
   }
 }

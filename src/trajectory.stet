@@ -84,7 +84,7 @@ pub fn rough_pass(plan: Flight, attempts: Positive) -> Trajectory {
         gravity.fly(start, span, tasks.yield_now)
       } else {
         slice.rough = calculator.ask_rough(slice.request, attempts) catch problem {
-          fail RoughPassFailed { span, errors: problem.errors() }
+          fail RoughPassFailed { span, errors: problem.errors }
         }
 
         slice.rough?.end
