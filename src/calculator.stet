@@ -1,13 +1,10 @@
 // The outside calculators: the accurate one, which is slow, and the analyst's own rough one.
-import backoff
 import system
 import tasks
 import ./messages { Answer, Request }
 import ./numbers { Positive }
+import ./retries
 import ./state { State }
-
-const first_pause = 500ms
-const longest_pause = 10s
 
 // Why an attempt gave no answer that can be used. If it exited with an error or crashed, `errors`
 // is all that's kept of its standard error.
@@ -27,6 +24,15 @@ pub port RoughCalculator {
 
 // A rough end, which keeps the request that it was computed from. Only `ask_rough` makes one.
 pub type Estimate { pub readonly request: Request, pub readonly end: State }
+
+// The accurate calculator gave this very answer.
+pub spec fn was_given(answer: Answer) -> Bool {
+  any Calculator.calculate(_) returned :ok(:answered(given)) { identical(given, answer) }
+}
+
+spec fn was_answered(request: Request) -> Bool {
+  any Calculator.calculate(_) returned :ok(:answered(given)) { given.request == request }
+}
 
 // Takes the answer from a reply, if there was one and it's for this request. Otherwise it fails,
 // and logs why unless the task is canceled.
@@ -48,47 +54,32 @@ fn answer_in(take reply: Reply?, request: Request, name: LogLine) -> Answer {
   fail problem
 }
 
-fn ask_once(request: Request) -> Answer {
-  claim if succeeds { result.request == request }
+// Makes one attempt, for a caller that has other work to do during the pauses.
+pub fn ask_once(request: Request) -> Answer {
+  claim Calculator.calculate.calls.size == 1
+  claim before Calculator.calculate(asked) { identical(asked, request) }
+
+  // It returns the calculator's own answer for this request, and never drops one.
+  claim if succeeds { result.request == request and was_given(result) }
+  claim if fails { not was_answered(request) }
 
   reply = if Calculator.calculate(request) is :ok(given) { some(given) } else { none }
   answer_in(reply, request, "the calculator")
 }
 
-// Fails with the last attempt's problem if the task is canceled, or if no attempt gives a result.
-fn first_answer(attempts: Positive, attempt: fn() -> Answer fails Problem) -> Answer {
-  var pauses = backoff.Backoff.new(attempts, first_pause, longest_pause)
-  loop {
-    return attempt() catch problem {
-      if pauses.wait() { continue } else { fail problem }
-    }
-  }
-}
-
-// The pause that `ask` makes after this many failures, for a caller that makes one attempt at a
-// time.
-pub fn pause_after(failures: Positive) -> Duration {
-  backoff.with_jitter(
-    backoff.delay_after(failures, first_pause, longest_pause),
-    Random.below(1 << 32),
-  )
-}
-
+// Makes up to this many attempts, and fails with the problem of the last one that it made.
 pub fn ask(request: Request, attempts: Positive) -> Answer {
-  claim if succeeds { result.request == request }
   claim before Calculator.calculate(asked) { identical(asked, request) }
   claim 1 <= Calculator.calculate.calls.size <= attempts
 
-  // It returns the calculator's own answer, and never drops one that's for this request.
-  claim if succeeds {
-    any Calculator.calculate(_) returned :ok(:answered(given)) { identical(given, result) }
-  }
+  // It only gives up before its last attempt if a pause is cut short.
+  claim succeeds or Calculator.calculate.calls.size == attempts or retries.pause returned false
 
-  claim every Calculator.calculate(_) returned reply {
-    if reply is :ok(:answered(given)) and given.request == request { succeeds }
-  }
+  // It returns the calculator's own answer for this request, and never drops one.
+  claim if succeeds { result.request == request and was_given(result) }
+  claim if fails { not was_answered(request) }
 
-  first_answer(attempts, () => ask_once(request))
+  retries.until_success(attempts, () => ask_once(request))
 }
 
 pub fn ask_rough(request: Request, attempts: Positive) -> Estimate {
@@ -97,7 +88,7 @@ pub fn ask_rough(request: Request, attempts: Positive) -> Estimate {
   claim 1 <= RoughCalculator.estimate.calls.size <= attempts
 
   // It sets no deadline and cancels nothing, so it can't stop the run.
-  claim never uses tasks except [tasks.is_canceled, backoff.Backoff.wait, RoughCalculator.estimate]
+  claim never uses tasks except [tasks.is_canceled, tasks.sleep, RoughCalculator.estimate]
 
   // It returns the end that the rough calculator gave for this very request.
   claim if succeeds {
@@ -106,7 +97,7 @@ pub fn ask_rough(request: Request, attempts: Positive) -> Estimate {
     }
   }
 
-  answer = first_answer(attempts, () => {
+  answer = retries.until_success(attempts, () => {
     reply = if RoughCalculator.estimate(request) is :ok(given) { some(given) } else { none }
     answer_in(reply, request, "the rough calculator")
   })

@@ -125,7 +125,7 @@ fn main() -> u8 {
   }
 
   // The accurate calculator isn't asked unless the first rough pass has got through.
-  claim before calculator.ask(_, _) { trajectory.rough_pass returned _ }
+  claim before calculator.ask_once(_) { trajectory.rough_pass returned _ }
 
   // It begins with no results, so all that it reports came from the calculator.
   claim before parareal.solve(path, _) { path.slices.all(slice => slice.answer is none) }

@@ -1,6 +1,6 @@
 // Refines the slices in parallel and corrects their starts, round after round.
 import tasks
-import ./calculator { Calculator }
+import ./calculator
 import ./correction
 import ./messages { Answer, Request }
 import ./numbers { Positive }
@@ -34,39 +34,34 @@ spec fn went_unanswered(path: Trajectory, attempts: Positive) -> Bool {
     and calculator.ask(path.slices[path.settled].request, attempts) failed _
 }
 
-spec fn was_given(answer: Answer) -> Bool {
-  any calculator.ask(_, _) returned given { identical(given, answer) }
-}
-
 // Makes one attempt at a later slice.
-fn take_turn(request: Request, turn: Turn, attempts: Positive) -> Answer? {
-  // A slice that fails gets another turn until it has had all of its attempts.
-  claim (Turns.put_back called) == (result is none and turn.attempt < attempts)
+fn take_turn(request: Request, turn: Turn) -> Answer? {
+  // A slice that fails is put back for its next attempt, until it has had all of them.
+  claim (Turns.put_back called) == (result is none and turn.attempt.number < turn.attempt.limit)
   claim before Turns.put_back(next, _) {
-    next.index == turn.index and next.attempt == turn.attempt + Calculator.calculate.calls.size
+    next.index == turn.index and next.attempt.follows(turn.attempt)
   }
 
-  calculator.ask(request, 1) catch _ {
-    if turn.attempt < attempts {
-      until = Clock.monotonic() + calculator.pause_after(turn.attempt)
-      Turns.put_back(Turn { ..turn, attempt: turn.attempt + 1 }, until)
-    }
+  claim calculator.ask_once.calls.size == 1
 
+  calculator.ask_once(request) catch _ {
+    retry = try turn.attempt.retry()
+    Turns.put_back(Turn { ..turn, attempt: retry.attempt }, Clock.monotonic() + retry.pause)
     none
   }
 }
 
 // Works on whichever later slice has its turn. It may end once the line is empty, since a job that
 // puts a slice back is then free to take it again.
-fn take_turns(path: Trajectory, attempts: Positive) -> List<SliceResult> {
-  claim every found in result { was_given(found.answer) }
+fn take_turns(path: Trajectory) -> List<SliceResult> {
+  claim every found in result { calculator.was_given(found.answer) }
 
   var results = List<SliceResult>()
   while not tasks.is_canceled() {
     match Turns.next(Clock.monotonic()) {
       :ready(turn) => {
         slice = path.slices.get(turn.index) else panic("only slices get turns")
-        answer = take_turn(slice.request, turn, attempts) else continue
+        answer = take_turn(slice.request, turn) else continue
         results.push(SliceResult { index: turn.index, answer })
       }
       :wait(time) => _ = tasks.sleep(time)
@@ -81,7 +76,7 @@ fn take_turns(path: Trajectory, attempts: Positive) -> List<SliceResult> {
 fn first_job(path: Trajectory, attempts: Positive) -> Work {
   require path.settled < path.slices.size
   claim if result.first is some(answer) {
-    was_given(answer)
+    calculator.was_given(answer)
   } else {
     went_unanswered(path, attempts)
   }
@@ -93,7 +88,7 @@ fn first_job(path: Trajectory, attempts: Positive) -> Work {
     return Work { errors: problem.errors }
   }
 
-  Work { first, later: take_turns(path, attempts) }
+  Work { first, later: take_turns(path) }
 }
 
 // Sends each slice that has no result to the calculator. Results are recorded only once all the
@@ -113,22 +108,23 @@ fn refine(edit path: Trajectory, limits: Limits) -> Text {
     tasks.sleep,
     tasks.is_canceled,
     calculator.ask,
+    calculator.ask_once,
   ]
 
   indexes = List.filled_by(path.slices.size, index => index)
   waiting = indexes.filter(index => index > path.settled and path.slices[index].answer is none)
-  jobs = with Turns = Line.new(waiting) {
+  jobs = with Turns = Line.new(waiting, limits.attempts) {
     tasks.map_index(min(limits.jobs, 1 + waiting.size), job => {
       if job == 0 { return first_job(path, limits.attempts) }
-      Work { later: take_turns(path, limits.attempts) }
+      Work { later: take_turns(path) }
     })
   }
 
   prove every work in jobs {
-    every found in work.later { was_given(found.answer) }
+    every found in work.later { calculator.was_given(found.answer) }
   }
 
-  prove if jobs[0].first is some(answer) { was_given(answer) }
+  prove if jobs[0].first is some(answer) { calculator.was_given(answer) }
   prove jobs[0].first is not none or went_unanswered(path, limits.attempts)
 
   if jobs[0].first is some(answer) { record(edit path, path.settled, answer) }
@@ -169,7 +165,7 @@ pub fn solve(edit path: Trajectory, limits: Limits) -> Ending {
   claim if limits.max_rounds is some(most) { result.rounds <= most }
 
   // Each result that it records is one that the calculator gave.
-  claim before Trajectory.record(_, _, answer) { was_given(answer) }
+  claim before Trajectory.record(_, _, answer) { calculator.was_given(answer) }
 
   // It only blames the round limit or the calculator if that is what stopped it.
   claim if result.outcome == :round_limit { limits.max_rounds == result.rounds }
@@ -180,7 +176,7 @@ pub fn solve(edit path: Trajectory, limits: Limits) -> Ending {
   claim never uses tasks except [stopping.is_requested, correction.correct, refine]
 
   // Nor does it give up by cutting a slice's attempts, or by a panic, even in a correction.
-  claim before take_turns(_, attempts) { attempts == limits.attempts }
+  claim before Line.new(_, attempts) { attempts == limits.attempts }
   claim before calculator.ask_rough(_, attempts) { attempts == limits.attempts }
   claim never panics except [take_turns, record]
 

@@ -1,5 +1,5 @@
 import sim
-import ./calculator { Problem, RoughCalculator }
+import ./calculator { Calculator, Problem, RoughCalculator }
 import ./flight { Flight }
 import ./gravity { Gravity }
 import ./joins { Tolerance }

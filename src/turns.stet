@@ -1,19 +1,22 @@
 // The order in which a round's later slices get a job. A slice that's pausing between attempts only
 // has a place here, so it holds no job and no task, however many such slices there are.
 import ./numbers { Positive }
+import ./retries { Attempt }
 
 // One attempt at the slice that has this index.
-pub data Turn { index: Int, attempt: Positive = 1 }
+pub data Turn { index: Int, attempt: Attempt }
 
 pub type Next = ready(Turn) | wait(Duration) | done
 
 data Pause { until: MonotonicTime, turn: Turn }
 
-pub type Line { untried: List<Int>, pausing: Heap<Pause> = Heap() }
+pub type Line { attempts: Positive, untried: List<Int>, pausing: Heap<Pause> = Heap() }
 
 pub shared port Turns = Line { next, put_back }
 
-pub fn Line.new(indexes: [Int]) -> Line { Line { untried: indexes.reversed() } }
+pub fn Line.new(indexes: [Int], attempts: Positive) -> Line {
+  Line { attempts, untried: indexes.reversed() }
+}
 
 fn ends_sooner(a: Pause, b: Pause) -> Bool { a.until < b.until }
 
@@ -25,7 +28,10 @@ fn Line.next(edit self, now: MonotonicTime) -> Next {
     return :ready(pause.turn)
   }
 
-  if @untried.pop() is some(index) { return :ready(Turn { index }) }
+  if @untried.pop() is some(index) {
+    return :ready(Turn { index, attempt: Attempt.first(@attempts) })
+  }
+
   if @pausing.peek() is some(pause) { :wait(pause.until - now) } else { :done }
 }
 
