@@ -3,8 +3,10 @@ import sim
 import vectors { vec3 }
 import ./calculator { Calculator, Problem, RoughCalculator }
 import ./flight { Flight }
+import ./gravity { Gravity }
 import ./joins { Tolerance }
 import ./messages { Answer, Request, Waypoint }
+import ./numbers { Positive }
 import ./state { State }
 import ./trajectory { Trajectory }
 
@@ -134,4 +136,23 @@ pub Detailed is Calculator {
 
     :ok(:answered(Answer { request, end: on_line(F64(1 + 2 * to), 2.0), waypoints }))
   }
+}
+
+// Moves a resting spacecraft along by 1 in each slice, which the rough pass knows nothing of.
+pub data Creeping {}
+
+pub Creeping is Calculator {
+  fn calculate(self, request: Request) -> Calculator.calculate {
+    :ok(:answered(Answer { request, end: on_line(request.start.position.x + 1.0) }))
+  }
+}
+
+pub fn resting(slices: Positive, seconds_each: Positive) -> Trajectory {
+  first_pass(Flight {
+    start: on_line(1.0),
+    duration: slices * seconds_each,
+    slices,
+    gravity: Gravity { mu: 0.0, step: seconds_each },
+    tolerance: Tolerance { position: 0.0, velocity: 0.0 },
+  })
 }
