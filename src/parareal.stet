@@ -41,6 +41,7 @@ pub fn solve(edit path: Trajectory, limits: Limits) -> Ending {
   claim never uses tasks except [stopping.is_requested, correction.correct, round.refine]
 
   // Nor does it give up by cutting a slice's attempts, or by a panic, even in a correction.
+  claim before calculator.ask(_, attempts) { attempts == limits.attempts }
   claim before Line.new(_, attempts) { attempts == limits.attempts }
   claim before calculator.ask_rough(_, attempts) { attempts == limits.attempts }
   claim never panics except [round.take_turns, round.record_later, round.record]

@@ -48,6 +48,9 @@ pub fn refine(edit path: Trajectory, jobs: Positive, attempts: Positive) -> Prob
     went_unanswered(path, attempts)
   }
 
+  // Only `take_turns` takes from the line, so its claims cover every turn.
+  claim never uses Turns except [take_turns]
+
   // It sets no deadline, and cancels only the calls that it starts.
   claim never uses tasks except [
     tasks.all,
@@ -71,6 +74,15 @@ pub fn refine(edit path: Trajectory, jobs: Positive, attempts: Positive) -> Prob
 fn run_jobs(path: Trajectory, jobs: Positive, attempts: Positive) -> Round {
   proved require path.settled < path.slices.size
   claim result.is_true_of(path, attempts)
+
+  // Each later slice that has no result is put in the line, and some job works through it.
+  claim before Line.new(waiting, _) {
+    every index in path.settled + 1..path.slices.size {
+      waiting.has(index) == (path.slices[index].answer is none)
+    }
+  }
+
+  claim result.first is :failed(_) or take_turns returned _
 
   indexes = List.filled_by(path.slices.size, index => index)
   waiting = indexes.filter(index => index > path.settled and path.slices[index].answer is none)
@@ -106,13 +118,26 @@ fn first_job(path: Trajectory, attempts: Positive) -> Round {
   Round { first: :answered(answer), later: take_turns(path) }
 }
 
-// Works on whichever later slice has its turn. It may end once the line is empty, since a job that
-// puts a slice back is then free to take it again.
+// Works on whichever later slice has its turn.
 fn take_turns(path: Trajectory) -> List<SliceResult> {
   claim were_given(result)
 
+  // It takes each turn that it's handed, from the slice's present start.
+  claim after Turns.next(_) returned :ready(turn) { take_turn(turn: turn) called }
+  claim before take_turn(request, turn) {
+    last Turns.next returned :ready(turn)
+      and identical(path.slices.get(turn.index)?.request, request)
+  }
+
+  // Unless the round is stopped, it only ends once the line is done. Other jobs may have ended by
+  // the time it puts a slice back, so it then stays until the line is done again.
+  claim is_stopped returned true or last Turns.next returned :done
+  claim after Turns.put_back(_, _) returned _ {
+    is_stopped returned true or Turns.next returned :done
+  }
+
   var results = List<SliceResult>()
-  while not tasks.is_canceled() {
+  while not is_stopped() {
     match Turns.next(Clock.monotonic()) {
       :ready(turn) => {
         slice = path.slices.get(turn.index) else panic("only slices get turns")
@@ -127,15 +152,21 @@ fn take_turns(path: Trajectory) -> List<SliceResult> {
   results
 }
 
+// Whether a signal has come, or the first unsettled slice has failed.
+fn is_stopped() -> Bool { tasks.is_canceled() }
+
 // Makes one attempt at a later slice.
 fn take_turn(request: Request, turn: Turn) -> Answer? {
+  claim calculator.ask_once.calls.size == 1
+  claim before calculator.ask_once(asked) { identical(asked, request) }
+
   // A slice that fails is put back for its next attempt, until it has had all of them.
-  claim (Turns.put_back called) == (result is none and turn.attempt.number < turn.attempt.limit)
+  claim (result is none) == calculator.ask_once failed _
+  claim Turns.put_back.calls.size
+    == if result is none and turn.attempt.number < turn.attempt.limit { 1 } else { 0 }
   claim before Turns.put_back(next, _) {
     next.index == turn.index and next.attempt.follows(turn.attempt)
   }
-
-  claim calculator.ask_once.calls.size == 1
 
   calculator.ask_once(request) catch _ {
     retry = try turn.attempt.retry()
