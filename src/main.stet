@@ -135,6 +135,7 @@ fn main() -> u8 {
 
   // Only `report.print` prints, so a run never holds all of its report's text.
   claim never uses io.write_stdout except [report.print, cli.report]
+  claim never uses report.of
 
   // Signals are caught from the first rough pass until the last byte of the report is written.
   claim before trajectory.rough_pass(_, _) { stopping.is_catching_signals() }
