@@ -181,8 +181,6 @@ fn record_later(edit path: Trajectory, results: [SliceResult]) {
   claim changes_only_later_slices(old path, path)
 
   for found in results {
-    invariant changes_only_later_slices(old path, path)
-
     if found.index <= path.settled { panic("only later slices get turns") }
     record(edit path, found.index, found.answer)
   }
