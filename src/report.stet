@@ -51,10 +51,11 @@ pub fn print(path: Trajectory, ending: Ending) {
   io.write_stdout(unwritten)
 }
 
-// Adds to what's waiting to be printed, and first prints that if there's enough of it.
+// Adds to what's waiting to be printed, and prints that once there's enough of it. So a long
+// slice's text is gone before the next one's is made.
 inline fn write(edit unwritten: List<u8>, piece: Str) {
-  if unwritten.size >= write_bytes { io.write_stdout(replace(edit unwritten, [])) }
   unwritten.extend(piece)
+  if unwritten.size >= write_bytes { io.write_stdout(replace(edit unwritten, [])) }
 }
 
 fn settled_until(path: Trajectory) -> Int {
