@@ -82,6 +82,7 @@ pub fn ask(request: Request, attempts: Positive) -> Answer {
   retries.until_success(attempts, () => ask_once(request))
 }
 
+// Asks the rough calculator as `ask` does the accurate one, and keeps only the end.
 pub fn ask_rough(request: Request, attempts: Positive) -> Estimate {
   claim if succeeds { result.request == request }
   claim before RoughCalculator.estimate(asked) { identical(asked, request) }

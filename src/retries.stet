@@ -35,7 +35,7 @@ pub fn Attempt.retry(self) -> Retry? {
   }
 }
 
-// Returns false if the task is canceled.
+// Returns false if the task is canceled. It's a function so that claims can ask about its calls.
 fn pause(time: Duration) -> Bool { tasks.sleep(time) is :woke }
 
 // Makes attempts until one succeeds, and sleeps through the pauses. Fails as the last attempt did,

@@ -71,6 +71,7 @@ pub fn refine(edit path: Trajectory, jobs: Positive, attempts: Positive) -> Prob
   none
 }
 
+// Runs the jobs side by side, and gathers what they found.
 fn run_jobs(path: Trajectory, jobs: Positive, attempts: Positive) -> Round {
   proved require path.settled < path.slices.size
   claim result.is_true_of(path, attempts)
@@ -87,7 +88,7 @@ fn run_jobs(path: Trajectory, jobs: Positive, attempts: Positive) -> Round {
   indexes = List.filled_by(path.slices.size, index => index)
   waiting = indexes.filter(index => index > path.settled and path.slices[index].answer is none)
   var (others, round) = with Turns = Line.new(waiting, attempts) {
-    // `all` starts its last function first.
+    // `all` starts its last function first, so the first unsettled slice is sent before the others.
     tasks.all(
       () => tasks.map_index(min(jobs - 1, waiting.size), _ => take_turns(path)),
       () => first_job(path, attempts),
@@ -104,6 +105,7 @@ fn run_jobs(path: Trajectory, jobs: Positive, attempts: Positive) -> Round {
   round
 }
 
+// Makes all the attempts at the first unsettled slice, and then joins the other jobs.
 fn first_job(path: Trajectory, attempts: Positive) -> Round {
   require path.settled < path.slices.size
   claim result.is_true_of(path, attempts)
@@ -152,7 +154,8 @@ fn take_turns(path: Trajectory) -> List<SliceResult> {
   results
 }
 
-// Whether a signal has come, or the first unsettled slice has failed.
+// Whether a signal has come, or the first unsettled slice has failed. It's a function so that
+// claims can ask about its calls.
 fn is_stopped() -> Bool { tasks.is_canceled() }
 
 // Makes one attempt at a later slice.
