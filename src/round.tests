@@ -4,6 +4,12 @@ import ./samples { Creeping, Unwanted, no_license, on_line, resting }
 
 with RoughCalculator = Unwanted {}
 
+test "slices are sent earliest first, however many jobs there are" with Calculator = Creeping {} {
+  var path = resting(5, 1)
+  expect refine(edit path, jobs: each(1, 3, 9), attempts: 1) is none
+  expect Calculator.calculate.calls.map(call => call.args.request.span.from) == [0, 1, 2, 3, 4]
+}
+
 test "slices that fail at once don't wait for each other's pauses" with Calculator = Creeping {} {
   var path = resting(200, 1)
   first = Answer { request: path.slices[0].request, end: on_line(2.0) }
