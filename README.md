@@ -1,37 +1,72 @@
 # Trajectory in Time Slices
 
-Computes a long spacecraft path on many processors, by the parareal method. It makes a rough pass
-with simple gravity steps, sends each time slice to your accurate calculator, carries the
-differences forward into better starting states, and repeats until the joins agree.
+This program computes a long spacecraft path on many processors. It's for analysts whose path
+calculator is accurate but slow, and uses only one.
+
+It cuts the flight into slices of time, and guesses where each one starts by a quick rough pass. In
+each round, it then sends the slices to your calculator side by side, and uses the answers to
+correct its guesses. It stops when the slices agree at every join. This is called the parareal
+method. A slice is *settled* once it has a result, it starts close enough to where the slice before
+it ends, and all the earlier slices are settled too.
+
+## Running the example
+The example is six hours of a low Earth orbit, in 24 slices, and its calculator needs Python 3. Run
+these commands from the project's top:
 
     stet build
-    tmp/main example/flight.json --calculator example/calculator.py > report.json
+    tmp/main example/flight.json --calculator example/calculator.py > tmp/report.json
 
-The example is six hours of a low Earth orbit, and its calculator needs Python 3. Its 24 slices
-settle in 6 rounds. Each round sends every unsettled slice again, so a run only beats the calculator
-alone if you have more processors than it takes rounds.
+A line on standard error shows the progress after each round. The flight settles in 6 rounds, and
+the report begins like this:
 
-Your own quick calculator can make the rough pass. Here it's the same one, with steps of 30 seconds:
+```json
+{
+  "outcome": "settled",
+  "rounds": 6,
+  "settled_until": 21600,
+  "joins": [
+    {
+      "at": 900,
+      "mismatch": {
+        "position": 0,
+        "velocity": 0
+      }
+    },
+```
+
+Each round sends every unsettled slice again, so a run only beats the calculator alone if you have
+more processors than it takes rounds.
+
+The built-in rough pass only knows the gravity of one point mass, so any other force reaches the
+starts through the corrections. Your own quick calculator can take its place. Here it's the same
+one, with steps of 30 seconds, and since it knows of the Earth's bulge the flight settles in 2
+rounds:
 
     tmp/main example/flight.json --calculator example/calculator.py \
-        --rough example/calculator.py --rough-arg 30 > report.json
+        --rough example/calculator.py --rough-arg 30 > tmp/report.json
 
-That knows of the Earth's bulge, so the flight settles in 2 rounds, which saves 4 of the 6.
+**The example shows the method, and is too quick to gain from it.** Its rough calculator saves
+rounds, but is slow to start. On four processors the run took 4.1 seconds with it, against 2.4
+without.
 
+## Options
 | Option | Meaning |
 |-|-|
-| `--jobs N` | How many slices run at once. The default is one for each processor, up to 256. Beyond 16, it's at most one for each GB of memory. |
-| `--attempts N` | How many times a slice is tried in one round, or in one rough pass or correction. The default is 3. |
-| `--timeout 10m` | Stops an attempt that takes longer. There's no limit by default. |
-| `--max-rounds N` | Stops after this many rounds, even if some slices aren't settled. |
-| `--max-answer-bytes N` | Stops an attempt that writes more than this on its standard output. The default is 268435456 (256 MiB). |
-| `--rough PROGRAM` | A quick calculator to use in place of the flight's `gravity`. |
-| `--rough-arg TEXT` | Gives the rough calculator one argument. Repeat it for more. |
-| `-- ARGUMENT...` | Passed on to the accurate calculator. |
+| `--jobs N` | This many slices run at once. The default is one for each processor, up to 256. Beyond 16, it's at most one for each GB of memory. |
+| `--attempts N` | A slice is tried this many times in one round, or in one rough pass or correction. The default is 3. |
+| `--timeout 10m` | It stops an attempt that takes longer. There's no limit by default. |
+| `--max-rounds N` | It stops after this many rounds, even if some slices aren't settled. |
+| `--max-answer-bytes N` | It stops an attempt that writes more than this on its standard output. The default is 268435456 (256 MiB). |
+| `--rough PROGRAM` | This quick calculator is used in place of the flight's `gravity`. |
+| `--rough-arg TEXT` | It gives the rough calculator one argument. Repeat it for more. |
+| `-- ARGUMENT...` | These are passed on to the accurate calculator. |
+
+**`--timeout` is time on the clock,** so a machine that's busy or suspended counts against an
+attempt.
 
 ## The flight
-See [example/flight.json](example/flight.json). Time is in seconds from the start of the flight, and
-any one unit of length will do.
+A flight is a JSON file, such as [example/flight.json](example/flight.json). Time is in seconds from
+the start of the flight, and any one unit of length will do.
 
 | Field | Meaning |
 |-|-|
@@ -41,9 +76,9 @@ any one unit of length will do.
 | `gravity` | For the rough pass: the `mu` of a point mass at the origin, and the longest `step` in whole seconds. With `--rough` it may be left out, and is checked but never used. |
 | `tolerance` | How far apart the `position` and the `velocity` may be at a join. |
 
-**The tolerance is for each join, and not for the whole path.** Small jumps grow along an orbit: over
-a day, joins within 1 m and 1 mm/s moved the example's end by 200 m. A tolerance of 0 gives just what
-running the slices one after another would, if the calculator treats -0 as 0.
+**The tolerance is for each join, and not for the whole path.** Small jumps grow along an orbit:
+over a day, joins within 1 m and 1 mm/s moved the example's end by 200 m. A tolerance of 0 gives
+just what running the slices one after another would, if the calculator treats -0 as 0.
 
 **Set `grid` if your calculator takes fixed steps,** since a slice that begins between two of them
 can throw its output off. In 64 slices, and with steps of 10 seconds (`-- 10`), the example loses 60
@@ -55,12 +90,13 @@ with fewer whole steps than slices is refused. Waypoints and the `step` in `grav
 with the grid.
 
 If `duration` isn't a multiple of `grid`, the last slice also takes the seconds that are left over,
-so your calculator has to end it with a short step. The run begins with a warning of that, since
-**the program can't tell whether the short step was taken.** If your calculator skips it, an earlier
-state is reported as the flight's end.
+which can make it longer than the slice before it. Your calculator has to end that slice with a
+short step. The run begins with a warning of that, since **the program can't tell whether the short
+step was taken.** If your calculator skips it, an earlier state is reported as the flight's end.
 
 ## The calculator
-It's started once for each slice, and reads a request on its standard input:
+Your calculator is a program. It's started once for each attempt at a slice, and reads a request on
+its standard input:
 
     {"span": {"from": 0, "to": 900}, "start": STATE}
 
@@ -70,6 +106,9 @@ It writes an answer on its standard output, and exits with 0:
 
 `request` repeats what it computed from, with all of its digits, or the answer is refused.
 `waypoints` is optional. Their times are whole seconds, in order, strictly between `from` and `to`.
+
+**A calculator can't read the terminal,** as for a password. If it tries, the attempt fails. The
+message advises `group: :inherit`, but you can't set that.
 
 An answer's `at`, `from` and `to` may be any JSON spelling of a whole number, such as `12.0` or
 `1.2e1`, and are never rounded. **A time is taken as written, so it needs all of its digits.** `%g`
@@ -88,10 +127,10 @@ error or crashed, the last 4 KB of its own standard error are shown too. That al
 rough calculator's first pass.
 
 ## The rough calculator
-It gets the same requests, and its answers are checked in the same way, but only their `end` is
-used, and only to choose starts. `--attempts`, `--timeout` and `--max-answer-bytes` apply to it too.
-It's asked about one slice at a time, earliest first, and never about the last. So it has to be
-quick to start as well as to run. Its calls don't count as rounds.
+A rough calculator gets the same requests, and its answers are checked in the same way, but only
+their `end` is used, and only to choose starts. `--attempts`, `--timeout` and `--max-answer-bytes`
+apply to it too. It's asked about one slice at a time, earliest first, and never about the last. So
+it has to be quick to start as well as to run. Its calls don't count as rounds.
 
 In the first pass, each slice starts at the rough end of the one before it. If a slice uses up its
 attempts there, the flight is refused, and the accurate calculator is never started.
@@ -107,7 +146,7 @@ move, a rough end is missing or the sum isn't finite, the next slice starts at t
 that uses up its attempts here has no rough end until it moves again, and the run goes on.
 
 ## The report
-It's printed as JSON, while progress and failures go to standard error.
+The report is printed as JSON on standard output, while progress and failures go to standard error.
 
 | Field | Meaning |
 |-|-|
@@ -120,6 +159,7 @@ It's printed as JSON, while progress and failures go to standard error.
 The exit code is 0 if the whole flight is settled, 1 if only a part or none is, 2 for a bad command
 line or flight, and 3 if the report couldn't be written.
 
+## Stopping a run
 SIGINT, SIGTERM or SIGHUP stops the calculators and prints the report, and the program then ends by
 that signal. So does a batch scheduler's warning: SIGXCPU, SIGUSR1 or SIGUSR2. In the first rough
 pass they do the same, but there's no report. SIGQUIT ends the program at once, with no report.
@@ -127,88 +167,108 @@ pass they do the same, but there's no report. SIGQUIT ends the program at once, 
 **Ctrl-C loses a piped report,** as in `| gzip`, since it ends the reader too. Send the report to a
 file, or stop just this program with `kill`.
 
+The report is also lost, or cut short, by any other signal that ends the program, such as SIGKILL,
+and by a second Ctrl-C. After SIGINT, SIGTERM or SIGHUP, a run has only a minute to stop and print,
+so a slow reader can lose the report too. So can running out of memory, other than in an attempt.
+Printing takes two to three times the text of the largest slice.
+
 ## What's proved, and what's only tested
-Proved, for every flight that's accepted and whatever either calculator answers or fails to:
-- The slices cover every whole second of the flight exactly once.
-- There are exactly as many slices as the flight asks for, and every join is at a multiple of its
-  `grid`.
-- A flight is cut into slices that differ by at most one `grid` step, and any spare whole steps go
-  to the earliest. That they keep those lengths through the run is only tested.
-- A slice is reported as settled exactly when all the earlier ones are, it has a result, and its
-  join's mismatch is within tolerance. `settled_until` is where those slices end.
-- Each result is one that the accurate calculator gave, and is kept and reported only with the span
-  and the starting state in its `request`. A slice keeps its result until its start moves.
-- The rough calculator only chooses starts. Neither the first pass nor a correction gives a slice a
-  result, or settles one.
-- Each rough end is one that the rough calculator gave, and is kept and used only with the span and
-  the starting state in its `request`.
-- The rough calculator is never asked about the last slice. In a correction, it's only asked about
-  an unsettled slice whose start has moved.
-- With `--rough`, the flight's `gravity` is never used. The accurate calculator isn't asked unless
-  the first pass succeeds.
-- The path begins at the flight's starting state, and a settled slice never changes.
-- A round settles at least one more slice, unless no attempt at the first unsettled slice gives a
-  result. Only then can the outcome be `calculator_failed`. That a later slice's failure never cuts
-  those attempts short is only tested.
-- A run takes no more rounds than it has slices, or than `--max-rounds`. The outcome is only
-  `round_limit` if it reached `--max-rounds`.
-- The outcome is only `interrupted` if the run was told to stop. That nothing but a signal tells it
-  to is only tested.
-- No more bytes than the size limit are ever read as an answer. Passing that limit on from the
-  command line is only tested.
-- Whatever the outcome, the report is printed, unless writing it fails. It shows every slice as the
-  run left it, with its result and whether it's settled.
-- The program asks to catch SIGINT, SIGTERM, SIGHUP and a scheduler's three warnings, from before
-  the first pass until the report is written.
-- The outcome is `settled` exactly when every slice is, which is exactly when `settled_until` is the
-  flight's duration.
-- A run that no signal ends exits with 0 exactly when the whole flight is settled and printed.
-- `gravity` crosses a slice in equal steps, and none is longer than its `step`, apart from rounding.
+What's proved holds for every flight that's accepted, whatever either calculator answers or fails
+to. The proofs begin at the flight and the answers as they were read, and end at the parts of the
+report that are turned into text. Reading and writing JSON, and running a calculator's process, are
+only tested.
 
-Where those proofs stop:
-- They begin at the flight and the answers as they were read, and end at the parts of the report
-  that are turned into text. Reading and writing JSON, and running the calculator's process, are
-  only tested.
-- Measuring the distance between two states is only tested. The proofs use the same measure as the
-  code does.
-- That a calculator really computed from the request that it repeats is taken on trust.
-- They don't say that a run gets to its end. A calculator with no `--timeout` can take forever. A
-  correction is proved never to crash, but that a round doesn't is only tested.
+### The slices cover your flight
+**Proved.** The slices cover every whole second exactly once. There are as many as the flight asks
+for, and every join is at a multiple of its `grid`. They're cut to differ by at most one `grid`
+step, and any spare whole steps go to the earliest. The path begins at the flight's starting state.
 
-The report is lost or cut short by:
-- a signal other than those six, such as SIGKILL or SIGQUIT, or a second Ctrl-C
-- Ctrl-C, if the report is piped
-- any signal that stops the first rough pass
-- taking more than a minute to stop and print after SIGINT, SIGTERM or SIGHUP
-- running out of memory, other than in an attempt. Printing takes two to three times the text of
-  the largest slice.
+**Only tested.** The slices keep those lengths through the run. A valid flight is accepted, and a
+bad one is refused. A flight gets one warning if its last step is short, and otherwise none.
 
-Checked at run time: each state is finite, waypoints are in order inside their slice, a settled
+### You can rely on what's settled
+**Proved.** A slice is reported as settled exactly when all the earlier ones are, it has a result,
+and its join is within tolerance. `settled_until` is where those slices end, and they never change.
+Each result is one that the accurate calculator gave. It's kept and reported only with the span and
+the start in its `request`, and a slice keeps it until that start moves. No more bytes than the size
+limit are ever read as an answer.
+
+**Checked at run time.** Each state is finite, waypoints are in order inside their slice, a settled
 slice has a result, and each answer still fits its slice when it's recorded.
 
-Only tested:
-- That a valid flight is accepted, and a bad one is refused.
-- That a flight gets one warning if its last step is short, and otherwise none.
-- That a time in an answer is read as its exact value, or refused.
-- The arithmetic of a rough step and of the correction, and how fast it converges.
-- That each calculator is the program that was named for it, with its own arguments.
-- That the rough calculator is asked about every start that has moved, once and in order, and what
-  follows when it uses up its attempts.
-- That the answers for later slices all get recorded, and that their calls are dropped once the
-  first unsettled slice has failed.
-- `--jobs`, `--attempts`, `--timeout`, their defaults and the pauses between attempts. That no
-  slice waits while a job is free, and that the first unsettled one is never retried late.
-- That each of the six signals stops the run and both calculators, even in the middle of the first
-  pass or a correction. That it doesn't cut short a report that's being written.
-- `--max-answer-bytes` and its default: that every byte counts, that an answer which fits is used,
-  and that a longer one is stopped at once with none of it used. That an attempt which finds no
-  memory left only fails that attempt.
-- That a calculator's own processes get time to end, and that none outlives the run. That only the
-  end of its standard error is kept, and when that's shown.
-- That the report's pieces make up the right JSON, and that it's printed a few slices at a time.
-- Which exit code other than 0 is used, and that the program ends by a signal only if it got one.
+**Only tested.** The distance between two states is measured correctly, which the proofs take for
+granted. A time in an answer is read as its exact value, or refused. The size limit is the one that
+`--max-answer-bytes` or its default gives, and every byte counts toward it. An answer that fits is
+used, and a longer one is stopped at once with none of it used.
 
-The tests compare whole runs with a serial calculation and with a plain model of the corrections,
-simulate lost and late answers, and run the built program with real calculators and signals.
-Two scripts are run by hand: `slow/many_warnings.py`, which takes about a minute, and
-`slow/large_report.py`, which measures memory.
+**Taken on trust.** A calculator really computed from the request that it repeats.
+
+### The rough pass only chooses starts
+**Proved.** Neither the first pass nor a correction gives a slice a result, or settles one. Each
+rough end is one that the rough calculator gave, and is kept and used only with the span and the
+start in its `request`. That calculator is never asked about the last slice, and in a correction
+it's only asked about an unsettled slice whose start has moved.
+
+With `--rough` the flight's `gravity` is never used, and without it no rough calculator is asked.
+`gravity` crosses a slice in equal steps, and none is longer than its `step`, apart from rounding.
+The accurate calculator isn't asked unless the first pass succeeds.
+
+**Only tested.** The arithmetic of a rough step and of the correction is right, and converges
+quickly. Each calculator is the program that was named for it, with its own arguments. The rough one
+is asked about every start that has moved, once and in order, and the run does what this page says
+when that calculator uses up its attempts.
+
+### A run makes progress, and doesn't give up early
+**Proved.** A round settles at least one more slice, unless no attempt at the first unsettled slice
+gives a result. A run takes no more rounds than it has slices, or than `--max-rounds`. A correction
+never crashes.
+
+Unless a round is stopped, each slice in it is tried until it has a result or has had all of its
+attempts. For a later slice, that's proved in two halves, which are tested together. The line in
+which slices wait never loses one that's put back. Each job puts back a slice that fails and has
+attempts left, and keeps taking slices until the line is empty.
+
+**Only tested.** A round doesn't crash, and the answers for its later slices all get recorded. It's
+stopped once the first unsettled slice has failed, and never by a later slice's failure. `--jobs`,
+`--attempts`, `--timeout`, their defaults and the pauses between attempts work as described. No
+slice waits while a job is free, and the first unsettled one is never retried late. An attempt that
+finds no memory left fails by itself.
+
+**Not promised.** A run may never get to its end, since a calculator with no `--timeout` can take
+forever.
+
+### The report and the exit code tell the truth
+**Proved.** Whatever the outcome, the report is printed, unless writing it fails. It shows every
+slice as the run left it, with its result and whether it's settled. The outcome is `settled` exactly
+when every slice is, which is exactly when `settled_until` is the flight's duration. A run that no
+signal ends exits with 0 exactly when the whole flight is settled and printed.
+
+The outcome is only `calculator_failed` if the first unsettled slice got no result, only
+`round_limit` if the run reached `--max-rounds`, and only `interrupted` if it was told to stop.
+
+**Only tested.** The report's pieces make up the right JSON, and are printed a few slices at a time.
+The exit codes other than 0 are the ones above. Only the end of a calculator's standard error is
+kept, and it's shown when this page says.
+
+### Stopping a run is safe
+**Proved.** The program asks to catch SIGINT, SIGTERM, SIGHUP and a scheduler's three warnings, from
+before the first pass until the report is written.
+
+**Only tested.** Each of those six signals stops the run and both calculators, even in the middle of
+the first pass or a correction, and doesn't cut short a report that's being written. Nothing but a
+signal tells a run to stop, and the program ends by a signal only if it got one. A calculator's own
+processes get time to end, and none outlives the run.
+
+## Working on the program
+Start reading at src/main.stet. src/parareal.stet runs the rounds, src/round.stet has one round's
+schedule, and src/correction.stet chooses the next starts. [NOTES.md](NOTES.md) has the rules that
+must always hold, and the smaller ones that this page leaves out.
+
+    stet prove --thorough
+    stet test --thorough --scripts
+
+The tests in src/ compare whole runs with a serial calculation and with a plain model of the
+corrections, and simulate lost and late answers. The scripts in test/ run the built program with
+real calculators and signals, and share test/kit.py. Two more are run by hand:
+`slow/many_warnings.py`, which takes about a minute, and `slow/large_report.py`, which measures
+memory.

@@ -1,5 +1,5 @@
 #!/usr/bin/env python3
-"""Checks the example's path against a serial calculation, and its rounds against README.md."""
+"""Checks the example's path against a serial calculation, and its report against README.md."""
 import json
 import math
 import pathlib
@@ -39,6 +39,10 @@ assert report["settled_until"] == FLIGHT["duration"]
 assert report["rounds"] <= FLIGHT["slices"] / 3, report["rounds"]
 for (at, state), (serial_at, serial_state) in zip(timeline(legs), serial, strict=True):
     assert at == serial_at and mismatch(state, serial_state)["position"] < 0.001, at
+
+# The report begins as README.md shows.
+shown = (EXAMPLE.parent / "README.md").read_text().split("```json\n")[1].split("```")[0]
+assert json.dumps(report, indent=2).startswith(shown), shown
 
 # The mismatches in the report are the real ones, and are within tolerance.
 for before, join, after in zip(legs[:-1], report["joins"], legs[1:], strict=True):
